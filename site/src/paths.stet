@@ -1,0 +1,137 @@
+// Strands, and what it means for a thing to have a path along them to the pillow.
+import ./things { Thing }
+
+// A strand grows from one thing to another, but it ties them both ways.
+pub data Strand { from: Thing, to: Thing }
+
+pub fn Strand.touches(self, thing: Thing) -> Bool { @from == thing or @to == thing }
+
+pub fn Strand.joins(self, one: Thing, other: Thing) -> Bool {
+  (@from == one and @to == other) or (@from == other and @to == one)
+}
+
+// A path is the things that it stops at, however many there are.
+spec data Path { stops: List<Thing> }
+
+// It starts at the pillow, and each of its steps is along a strand.
+spec fn leads_to(strands: [Strand], stops: [Thing], end: Thing) -> Bool {
+  stops.size > 0
+    and stops[0] == :pillow
+    and stops[stops.size - 1] == end
+    and every i in 1..stops.size {
+      any strand in strands { strand.joins(stops[i - 1], stops[i]) }
+    }
+}
+
+pub spec fn has_path(strands: [Strand], thing: Thing) -> Bool {
+  any path: Path { leads_to(strands, path.stops, thing) }
+}
+
+pub proof fn pillow_has_path(strands: [Strand]) {
+  claim has_path(strands, :pillow)
+
+  prove leads_to(strands, Path { stops: [:pillow] }.stops, :pillow)
+}
+
+// A path to one end of a strand goes on to the other.
+pub proof fn path_goes_on(strands: [Strand], near: Thing, far: Thing) {
+  require has_path(strands, near) and any strand in strands { strand.joins(near, far) }
+  claim has_path(strands, far)
+
+  prove every path: Path {
+    if leads_to(strands, path.stops, near) { has_path(strands, far) }
+  } by {
+    prove leads_to(strands, Path { stops: path.stops + [far] }.stops, far)
+  }
+}
+
+// If no strand leads out of a group that has the pillow, then no path does.
+pub proof fn paths_stay_inside(strands: [Strand], group: [Thing]) {
+  require group.has(:pillow)
+  require every strand in strands { group.has(strand.from) == group.has(strand.to) }
+  claim every thing: Thing {
+    if has_path(strands, thing) { group.has(thing) }
+  }
+
+  prove every thing: Thing {
+    every path: Path {
+      if leads_to(strands, path.stops, thing) {
+        every i in 0..path.stops.size { group.has(path.stops[i]) }
+      }
+    }
+  }
+}
+
+proof fn fewer_outside(all: [Thing], group: [Thing], joiner: Thing) {
+  require not group.has(joiner)
+  claim all.count(thing => not (group + [joiner]).has(thing))
+    == all.count(thing => not group.has(thing)) - all.count(thing => thing == joiner)
+}
+
+// The pillow, and everything that has a path to it.
+pub fn tied_things(strands: [Strand]) -> List<Thing> {
+  claim every thing: Thing { result.has(thing) == has_path(strands, thing) }
+  claim terminates
+
+  proof pillow_has_path(strands)
+  var tied: List<Thing> = [:pillow]
+  while strands.first_where(s => tied.has(s.from) != tied.has(s.to)) is some(way_out) {
+    invariant tied.has(:pillow) and every thing in tied { has_path(strands, thing) }
+    decreases Thing.all.count(thing => not tied.has(thing))
+
+    (near, far) = if tied.has(way_out.from) {
+      (way_out.from, way_out.to)
+    } else {
+      (way_out.to, way_out.from)
+    }
+
+    proof path_goes_on(strands, near, far)
+    spec before = tied
+    prove not tied.has(far) and Thing.all.count(thing => thing == far) >= 1
+    tied.push(far)
+    proof fewer_outside(Thing.all, before, far)
+    prove Thing.all.count(thing => not tied.has(thing))
+      < Thing.all.count(thing => not before.has(thing))
+  }
+
+  proof paths_stay_inside(strands, tied)
+  tied
+}
+
+// Whatever has a path keeps it, so long as the strands among such things are kept.
+pub proof fn paths_remain(before: [Strand], after: [Strand]) {
+  require every strand in before {
+    if has_path(before, strand.from) and has_path(before, strand.to) { after.has(strand) }
+  }
+
+  claim every thing: Thing {
+    if has_path(before, thing) { has_path(after, thing) }
+  }
+
+  pillow_has_path(before)
+  pillow_has_path(after)
+  prove every thing: Thing {
+    every path: Path {
+      if leads_to(before, path.stops, thing) { has_path(after, thing) }
+    }
+  } by {
+    prove every i in 0..path.stops.size {
+      has_path(before, path.stops[i]) and has_path(after, path.stops[i])
+    } by {
+      if i > 0 {
+        path_goes_on(before, path.stops[i - 1], path.stops[i])
+        path_goes_on(after, path.stops[i - 1], path.stops[i])
+      }
+    }
+  }
+}
+
+// A strand's ends both have a path, or neither does.
+pub proof fn ends_agree(strands: [Strand]) {
+  claim every strand in strands {
+    has_path(strands, strand.from) == has_path(strands, strand.to)
+  } by {
+    if has_path(strands, strand.from) { path_goes_on(strands, strand.from, strand.to) }
+    if has_path(strands, strand.to) { path_goes_on(strands, strand.to, strand.from) }
+  }
+}

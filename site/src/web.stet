@@ -1,0 +1,162 @@
+// The web of a dream, which changes in just three ways: a strand sprouts faintly, time passes until
+// it holds, and a strand is bitten.
+import ./paths { Strand, has_path }
+import ./things { Thing }
+
+// How long a new strand is faint before it holds. All the rules' times are in milliseconds.
+pub const faint_time = 3000
+
+// A strand that's still faint, and ties nothing. If its far end isn't in the dream yet, then that
+// thing is a bud, which arrives when the strand holds.
+pub data Wisp { strand: Strand, age: Int } where 0 <= age < faint_time
+
+pub type Web {
+  // What's in the dream, starting with the pillow.
+  pub readonly things: List<Thing>,
+  pub readonly strands: List<Strand>,
+  pub readonly wisps: List<Wisp>,
+  pub readonly swallowed: List<Thing>,
+}
+  // The dream is exactly the things that have a path to the pillow.
+  claim every thing: Thing { @things.has(thing) == has_path(@strands, thing) }
+  // No strand hangs from something that's gone, and nothing comes back from the tapir's belly.
+  claim every strand in @strands { @things.has(strand.from) and @things.has(strand.to) }
+  claim every wisp in @wisps {
+    @things.has(wisp.strand.from) and not @swallowed.has(wisp.strand.to)
+  }
+  claim every thing in @swallowed { not @things.has(thing) }
+
+pub fn Web.new() -> Web {
+  proof paths.pillow_has_path([])
+  proof paths.paths_stay_inside([], [:pillow])
+  Web { things: [:pillow], strands: [], wisps: [], swallowed: [] }
+}
+
+// Whether a strand joins these two, even a faint one.
+pub fn Web.links(self, one: Thing, other: Thing) -> Bool {
+  @strands.any(strand => strand.joins(one, other))
+    or @wisps.any(wisp => wisp.strand.joins(one, other))
+}
+
+pub fn Web.can_sprout(self, strand: Strand) -> Bool {
+  strand.from != strand.to
+    and @things.has(strand.from)
+    and not @swallowed.has(strand.to)
+    and not @links(strand.from, strand.to)
+}
+
+pub fn Web.sprout(edit self, strand: Strand) {
+  require @can_sprout(strand)
+  claim @wisps == old @wisps + [Wisp { strand, age: 0 }]
+  claim @strands == old @strands and @things == old @things and @swallowed == old @swallowed
+
+  @wisps.push(Wisp { strand, age: 0 })
+}
+
+pub fn Web.grow(edit self, elapsed: u16) {
+  // A strand holds when it has been faint for long enough, and never before.
+  claim every strand: Strand {
+    @strands.has(strand)
+      == ((old @strands).has(strand)
+        or any wisp in old @wisps { wisp.strand == strand and wisp.age + elapsed >= faint_time })
+  }
+
+  claim every wisp in @wisps {
+    any was in old @wisps { was.strand == wisp.strand and was.age + elapsed == wisp.age }
+  }
+
+  // Time takes nothing away.
+  claim @swallowed == old @swallowed and every thing in old @things { @things.has(thing) }
+
+  ripe = @wisps.filter(wisp => wisp.age + elapsed >= faint_time)
+  @wisps = @wisps.filter_map(wisp => wisp.older_by(elapsed))
+  for at, wisp in ripe {
+    invariant @strands == old @strands + ripe[..at].map(it => it.strand)
+
+    @hold(wisp.strand)
+  }
+}
+
+fn Wisp.older_by(self, elapsed: u16) -> Wisp? {
+  if @age + elapsed >= faint_time { return none }
+  Wisp { strand: @strand, age: @age + elapsed }
+}
+
+fn Web.hold(edit self, strand: Strand) {
+  proved require @things.has(strand.from) and not @swallowed.has(strand.to)
+  claim @strands == old @strands + [strand]
+  claim @wisps == old @wisps and @swallowed == old @swallowed
+  claim every thing in old @things { @things.has(thing) }
+
+  @strands.push(strand)
+  if not @things.has(strand.to) { @things.push(strand.to) }
+
+  proof paths.paths_remain(old @strands, @strands)
+  proof paths.path_goes_on(@strands, strand.from, strand.to)
+  proof paths.pillow_has_path(@strands)
+  proof paths.paths_stay_inside(@strands, @things)
+}
+
+pub fn without(strands: [Strand], bitten: Strand) -> List<Strand> {
+  claim every strand: Strand {
+    result.has(strand) == (strands.has(strand) and strand != bitten)
+  }
+
+  strands.filter(strand => strand != bitten)
+}
+
+// What a bite through this strand would swallow.
+pub fn Web.hanging_by(self, strand: Strand) -> List<Thing> {
+  claim every thing: Thing {
+    result.has(thing) == (@things.has(thing) and not has_path(without(@strands, strand), thing))
+  }
+
+  tied = paths.tied_things(without(@strands, strand))
+  @things.filter(thing => not tied.has(thing))
+}
+
+// Returns what was swallowed.
+pub fn Web.bite(edit self, bitten: Strand) -> List<Thing> {
+  // The tapir swallows exactly the things that are left with no path to the pillow.
+  claim every thing: Thing {
+    result.has(thing)
+      == ((old @things).has(thing) and not has_path(without(old @strands, bitten), thing))
+  }
+
+  claim result == old @hanging_by(bitten)
+  claim @swallowed == old @swallowed + result
+  claim every thing: Thing {
+    @things.has(thing) == ((old @things).has(thing) and not result.has(thing))
+  }
+
+  // Only the bitten strand is cut. Any other goes only if the things at both its ends do.
+  claim every strand: Strand {
+    @strands.has(strand)
+      == ((old @strands).has(strand)
+        and strand != bitten
+        and not (result.has(strand.from) and result.has(strand.to)))
+  }
+
+  claim every wisp: Wisp {
+    @wisps.has(wisp)
+      == ((old @wisps).has(wisp)
+        and not result.has(wisp.strand.from)
+        and not result.has(wisp.strand.to))
+  }
+
+  claim not result.has(:pillow)
+
+  spec cut = without(@strands, bitten)
+  proof paths.pillow_has_path(cut)
+  proof paths.ends_agree(cut)
+
+  loose = @hanging_by(bitten)
+  @things.retain(thing => not loose.has(thing))
+  @strands.retain(strand => strand != bitten and not loose.has(strand.from))
+  @wisps.retain(wisp => not loose.has(wisp.strand.from) and not loose.has(wisp.strand.to))
+  @swallowed.extend(loose)
+
+  proof paths.paths_remain(cut, @strands)
+  proof paths.paths_stay_inside(@strands, @things)
+  loose
+}

@@ -32,6 +32,10 @@ pub fn Web.new() -> Web {
   Web { things: [:pillow], strands: [], wisps: [], swallowed: [] }
 }
 
+pub fn Web.buds(self) -> List<Thing> {
+  @wisps.map(wisp => wisp.strand.to).filter(thing => not @things.has(thing))
+}
+
 // Whether a strand joins these two, even a faint one.
 pub fn Web.links(self, one: Thing, other: Thing) -> Bool {
   @strands.any(strand => strand.joins(one, other))

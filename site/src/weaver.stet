@@ -1,0 +1,100 @@
+// The weaver decides what grows next, and where. It only proposes strands, and the web has the
+// rules.
+import random { Rng }
+import ./paths { Strand }
+import ./perches { Perch }
+import ./things { Mood, Thing }
+import ./web { Web }
+import ./week { Day }
+
+pub type Weaver {
+  day: Day,
+  rng: Rng,
+  // Tonight's things, in the order that they arrive.
+  pub readonly cast: List<Thing>,
+  // Where each thing is, or was when it was last seen.
+  pub readonly perches: Map<Thing, Perch>,
+}
+
+pub fn Weaver.new(day: Day, seed: Int) -> Weaver {
+  var rng = random.new(seed)
+  treats = rng.sample(of_mood(:pleasant), Size(day.treats))
+  frights = rng.sample(of_mood(:frightening), Size(day.frights))
+  var placed = Map<Thing, Perch>()
+  placed[:pillow] = perches.pillow_perch
+  Weaver { day, rng, cast: interleaved(treats, frights), perches: placed }
+}
+
+fn of_mood(mood: Mood) -> List<Thing> { Thing.all.filter(thing => thing.mood == mood) }
+
+// The dream starts pleasantly with three treats, and then spreads both kinds evenly over the night.
+fn interleaved(treats: [Thing], frights: [Thing]) -> List<Thing> {
+  var turns = List<(F64, Thing)>()
+  for i, treat in treats { turns.push((F64(Int(i) - 2) / F64(treats.size - 2), treat)) }
+  for i, fright in frights { turns.push((F64(i) / F64(frights.size - 1), fright)) }
+  turns.sorted_by(((turn, _)) => turn.ordered_bits()).map(((_, thing)) => thing)
+}
+
+pub fn Weaver.perch(self, thing: Thing) -> Perch {
+  @perches.get(thing) else panic("a thing is given its perch when it buds")
+}
+
+// The web as it is at midnight.
+pub fn Weaver.opening_web(edit self) -> Web {
+  var dream = Web()
+  for turn in 0..@day.opening + @day.tangles {
+    proposal = if turn < @day.opening { @bud(dream) } else { @link(dream) }
+    if proposal is some(strand) { dream.sprout(strand) }
+    dream.grow(web.faint_time)
+  }
+
+  dream
+}
+
+// A strand to the next thing in the cast that there's room for, which is given its perch.
+pub fn Weaver.bud(edit self, dream: Web) -> Strand? {
+  known = dream.things + dream.buds() + dream.swallowed
+  next = try @cast.first_where(it => not known.has(it) and not @spots(dream, it).is_empty())
+  spots = @spots(dream, next)
+  weights = spots.map(((from, perch)) => @bud_weight(from, next, perch))
+  (from, perch) = spots[try @rng.weighted(weights)]
+  @perches[next] = perch
+  Strand { from, to: next }
+}
+
+// The free perches where a thing could bud, each with what it would grow from.
+fn Weaver.spots(self, dream: Web, bud: Thing) -> List<(Thing, Perch)> {
+  taken = (dream.things + dream.buds()).map(thing => @perch(thing))
+  var spots = List<(Thing, Perch)>()
+  for perch in perches.all {
+    neighbors = dream.things.filter(thing => @perch(thing).is_beside(perch))
+
+    // A treat buds only beside a friend, so that a new link could save it from a nightmare.
+    is_welcome = bud.is_nightmare() or neighbors.any(thing => not thing.is_nightmare())
+    if is_welcome and not taken.has(perch) { spots.extend(neighbors.map(from => (from, perch))) }
+  }
+
+  spots
+}
+
+fn Weaver.bud_weight(self, from: Thing, bud: Thing, perch: Perch) -> F64 {
+  // High perches are favored, so that the dream fills the sky and doesn't huddle by the bed.
+  height = F64(perch.row * perch.row)
+  is_hostage = from.is_nightmare() and not bud.is_nightmare()
+  if is_hostage { height * F64(Int(@day)) / 4.0 } else { height }
+}
+
+// A new link between two neighbors that are both in the dream.
+pub fn Weaver.link(edit self, dream: Web) -> Strand? {
+  links = dream.things
+    .flat_map(from => dream.things.map(to => Strand { from, to }))
+    .filter(it => dream.can_sprout(it) and @perch(it.from).is_beside(@perch(it.to)))
+  links[try @rng.weighted(links.map(it => link_weight(dream, it)))]
+}
+
+// Whatever hangs by one thread reaches out for another.
+fn link_weight(dream: Web, link: Strand) -> F64 {
+  threads = dream.strands.count(it => it.touches(link.from))
+    + dream.wisps.count(it => it.strand.touches(link.from))
+  if threads == 1 { 4.0 } else { 1.0 }
+}

@@ -1,0 +1,22 @@
+// The seven nights, which get harder as the week goes on. Each night has:
+// - treats, frights: how many pleasant things and nightmares it brings
+// - opening: how many of those are there at midnight, and tangles: the extra strands among them
+// - link_gap: the time between new links
+// - pace: the time that the snout takes over a strand
+
+pub table Day | title: Str | treats: Int | frights: Int | opening: Int | tangles: Int
+    | link_gap: Int | pace: Int {
+  monday    | "Monday"    | 7  | 5 | 7  | 0 | 6000 | 1300
+  tuesday   | "Tuesday"   | 8  | 5 | 8  | 1 | 5000 | 1200
+  wednesday | "Wednesday" | 8  | 6 | 9  | 1 | 4500 | 1100
+  thursday  | "Thursday"  | 9  | 6 | 10 | 2 | 4000 | 1000
+  friday    | "Friday"    | 9  | 7 | 11 | 2 | 3600 | 900
+  saturday  | "Saturday"  | 10 | 8 | 12 | 2 | 3300 | 800
+  sunday    | "Sunday"    | 10 | 9 | 13 | 3 | 3000 | 700
+}
+
+// A night runs from midnight to six.
+pub const hour_length = 12_000
+pub const night_length = 6 * hour_length
+
+pub fn Day.next(self) -> Day? { Day.all.get(Int(self) + 1) }

@@ -5,7 +5,10 @@ import ./paths { Strand }
 import ./perches { Perch }
 import ./things { Mood, Thing }
 import ./web { Web }
-import ./week { Day }
+import ./week { Day, night_length }
+
+// Nothing buds after this, so that the tapir has a fair try at whatever comes last.
+const last_bud_time = night_length - 14_000
 
 pub type Weaver {
   day: Day,
@@ -14,6 +17,8 @@ pub type Weaver {
   pub readonly cast: List<Thing>,
   // Where each thing is, or was when it was last seen.
   pub readonly perches: Map<Thing, Perch>,
+  next_bud_time: Int = 3000,
+  next_link_time: Int = 1500,
 }
 
 pub fn Weaver.new(day: Day, seed: Int) -> Weaver {
@@ -51,8 +56,24 @@ pub fn Weaver.opening_web(edit self) -> Web {
   dream
 }
 
+// The strand to sprout at this time of night, if one is due.
+pub fn Weaver.propose(edit self, dream: Web, time: Int) -> Strand? {
+  if @next_bud_time <= time < last_bud_time and @bud(dream) is some(strand) {
+    @next_bud_time += last_bud_time / (@cast.size - @day.opening + 1)
+    return strand
+  }
+
+  // A link that would still be faint at dawn isn't worth starting.
+  if @next_link_time <= time < night_length - web.faint_time {
+    @next_link_time += @day.link_gap
+    return @link(dream)
+  }
+
+  none
+}
+
 // A strand to the next thing in the cast that there's room for, which is given its perch.
-pub fn Weaver.bud(edit self, dream: Web) -> Strand? {
+fn Weaver.bud(edit self, dream: Web) -> Strand? {
   known = dream.things + dream.buds() + dream.swallowed
   next = try @cast.first_where(it => not known.has(it) and not @spots(dream, it).is_empty())
   spots = @spots(dream, next)
@@ -85,7 +106,7 @@ fn Weaver.bud_weight(self, from: Thing, bud: Thing, perch: Perch) -> F64 {
 }
 
 // A new link between two neighbors that are both in the dream.
-pub fn Weaver.link(edit self, dream: Web) -> Strand? {
+fn Weaver.link(edit self, dream: Web) -> Strand? {
   links = dream.things
     .flat_map(from => dream.things.map(to => Strand { from, to }))
     .filter(it => dream.can_sprout(it) and @perch(it.from).is_beside(@perch(it.to)))

@@ -119,36 +119,45 @@ pub fn Web.hanging_by(self, strand: Strand) -> List<Thing> {
   @things.filter(thing => not tied.has(thing))
 }
 
+// The rule of a bite, given the web before and after it, and the meal that the tapir got.
+pub spec fn is_bite(before: Web, bitten: Strand, meal: [Thing], after: Web) -> Bool {
+  swallows_just_the_loose(before, bitten, meal, after)
+    and cuts_just_one(before, bitten, meal, after)
+}
+
+// The tapir swallows exactly the things that are left with no path to the pillow.
+spec fn swallows_just_the_loose(before: Web, bitten: Strand, meal: [Thing], after: Web) -> Bool {
+  after.swallowed == before.swallowed + meal and every thing: Thing {
+    meal.has(thing)
+        == (before.things.has(thing) and not has_path(without(before.strands, bitten), thing))
+      and after.things.has(thing) == (before.things.has(thing) and not meal.has(thing))
+  }
+}
+
+// The bitten strand is cut. Any other goes only if the things at both of its ends are swallowed.
+spec fn cuts_just_one(before: Web, bitten: Strand, meal: [Thing], after: Web) -> Bool {
+  every strand: Strand {
+    after.strands.has(strand)
+      == (before.strands.has(strand)
+        and strand != bitten
+        and not (meal.has(strand.from) and meal.has(strand.to)))
+  }
+}
+
 // Returns what was swallowed.
 pub fn Web.bite(edit self, bitten: Strand) -> List<Thing> {
-  // The tapir swallows exactly the things that are left with no path to the pillow.
-  claim every thing: Thing {
-    result.has(thing)
-      == ((old @things).has(thing) and not has_path(without(old @strands, bitten), thing))
-  }
+  claim is_bite(old self, bitten, result, self)
 
-  claim result == old @hanging_by(bitten)
-  claim @swallowed == old @swallowed + result
-  claim every thing: Thing {
-    @things.has(thing) == ((old @things).has(thing) and not result.has(thing))
-  }
+  // There are no surprises: it's just what the player was warned of, and never the pillow.
+  claim result == old @hanging_by(bitten) and not result.has(:pillow)
 
-  // Only the bitten strand is cut. Any other goes only if the things at both its ends do.
-  claim every strand: Strand {
-    @strands.has(strand)
-      == ((old @strands).has(strand)
-        and strand != bitten
-        and not (result.has(strand.from) and result.has(strand.to)))
-  }
-
+  // A faint strand fades if either of its ends is swallowed, and otherwise goes on growing.
   claim every wisp: Wisp {
     @wisps.has(wisp)
       == ((old @wisps).has(wisp)
         and not result.has(wisp.strand.from)
         and not result.has(wisp.strand.to))
   }
-
-  claim not result.has(:pillow)
 
   spec cut = without(@strands, bitten)
   proof paths.pillow_has_path(cut)

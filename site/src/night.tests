@@ -1,0 +1,53 @@
+fn Night.run_for(edit self, time: Int) {
+  for _ in 0..time / 100 { @advance(100, none) }
+}
+
+test "a press bites the strand that the snout is on, and the next must wait for it to chew" {
+  var night = Night(:monday, 1)
+  touched = night.touched() else panic("the snout starts on a strand")
+  loose = night.web.hanging_by(touched)
+  expect night.bite() == loose and not night.web.strands.has(touched)
+
+  night.run_for(chew_time - 100)
+  expect night.bite() is none
+}
+
+test "the night ends at six, and then nothing can be bitten" (day: Day) {
+  var night = Night(day, 1)
+  night.run_for(71_900)
+  expect not night.is_over() and night.touched() is not none
+  night.run_for(100)
+  expect night.is_over() and night.bite() is none and night.web.wisps.is_empty()
+}
+
+test "left alone, all of Monday's things arrive and new links grow" {
+  var night = Night(:monday, each(1, 2, 3))
+  night.run_for(night_length)
+  expect night.web.things.size == 1 + 7 + 5 and night.web.strands.size > 12 + 5
+}
+
+test "after the whole dream is eaten, the snout waits for a new one and sets off again" {
+  var night = Night(:monday, 1)
+  while not night.web.strands.is_empty() {
+    _ = night.bite()
+    night.wander(chew_time, none)
+  }
+
+  expect night.snout is :idle and night.web.things == [:pillow] and night.bite() is none
+  night.run_for(7000)
+  expect night.touched() is not none
+}
+
+test "whenever the presses come, the snout stays with what's left" (
+  day: Day,
+  seed: u16,
+  waits: List<u8>,
+) {
+  var night = Night(day, seed)
+  for tenths in waits[..min(waits.size, 12)] {
+    night.run_for(Int(tenths) % 40 * 100)
+    _ = night.bite()
+    expect night.web.things.has(night.snout.next_stop())
+    expect (night.snout is :idle) == night.web.strands.is_empty() or night.snout is :chewing(..)
+  }
+}

@@ -49,6 +49,8 @@ pub fn Weaver.opening_web(edit self) -> Web {
   var dream = Web()
   for turn in 0..@day.opening + @day.tangles {
     proposal = if turn < @day.opening { @bud(dream) } else { @link(dream) }
+
+    // allow(slow-guard): a web has only a few dozen strands to look through.
     if proposal is some(strand) { dream.sprout(strand) }
     dream.grow(web.faint_time)
   }

@@ -1,0 +1,57 @@
+import ./helpers { strand, web_of }
+
+fn sentences(lines: [Line]) -> List<Text> { List.filled_by(lines.size, at => sentence(lines, at)) }
+
+test "the story follows each branch to its end, and skips what was swallowed" {
+  var dream = web_of([
+    (:pillow, :cake), (:pillow, :kite), (:cake, :wolf), (:cake, :whale), (:kite, :bat),
+    (:bat, :boat),
+  ])
+  _ = dream.bite(strand(:kite, :bat))
+  lines = retell(dream)
+  expect sentences(lines) == [
+    "First there was a cake with a cherry as big as my head.",
+    "I ate a tunnel through the cake, but there was a wolf in Grandma’s slippers.",
+    "I went back to the cake, and found a whale who knew my name.",
+    "I went back to the pillow, and there was a kite that wanted to fly me.",
+  ]
+  expect title(lines) == "The cake and the wolf"
+  expect ending(lines) == "It was nearly all lovely. I shut my eyes for the other bit."
+}
+
+test "a bud that never arrived isn't in the story" {
+  var dream = web_of([(:pillow, :cake)])
+  dream.sprout(strand(:cake, :wolf))
+  expect retell(dream) == [Line { from: :pillow, thing: :cake }]
+    and title(retell(dream)) == "The cake"
+}
+
+expect retell(Web()).is_empty() and title([]) == "Nothing at all"
+
+fn named_in(text: Str) -> List<Thing> {
+  Thing.all.filter(thing => text.lower_ascii().contains(thing.noun))
+}
+
+test "the words for a thing name it, and no other" {
+  for thing in Thing.all {
+    expect named_in(words.sight(thing)) == [thing] and named_in(words.passage(thing)) == [thing]
+  }
+}
+
+test "the whole text of a story names exactly the survivors" (steps: List<(u8, Thing)>, bite: u8) {
+  var dream = Web()
+  for (from, to) in steps {
+    next = strand(dream.things[Int(from) % dream.things.size], to)
+    if dream.can_sprout(next) { dream.sprout(next) }
+    dream.grow(1600)
+  }
+
+  if not dream.strands.is_empty() {
+    _ = dream.bite(copy dream.strands[Int(bite) % dream.strands.size])
+  }
+
+  lines = retell(dream)
+  text = "pillow {title(lines)} {sentences(lines).join(" ")} {ending(lines)}"
+  expect named_in(text) == Thing.all.filter(thing => dream.things.has(thing))
+  expect lines.size == dream.things.size - 1
+}

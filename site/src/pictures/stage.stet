@@ -1,0 +1,58 @@
+// Where everything goes. The rules know only perches, so the same dream fits a window of any shape.
+import ../rules/paths { Strand }
+import ../rules/perches { Perch }
+import ../rules/things { Thing }
+import ./curve { Curve, Point, point }
+
+// The least room that the bed and a whole dream need, in the picture's own units.
+const least_width = 700.0
+const least_height = 840.0
+
+// The picture's origin is on the floor below the pillow, so everything in it has a negative y.
+// The scale is in screen pixels to a unit.
+pub data Stage { width: F64, height: F64, scale: F64 }
+
+const knot = Point { x: 0.0, y: -208.0 }
+
+pub fn Stage.filling(pixels_wide: F64, pixels_high: F64) -> Stage {
+  scale = max(min(pixels_wide / least_width, pixels_high / least_height), 0.1)
+  Stage { width: pixels_wide / scale, height: pixels_high / scale, scale }
+}
+
+pub fn Stage.corner(self) -> Point { point(-@width / 2.0, -@height) }
+
+pub fn Stage.place(self, perch: Perch) -> Point {
+  if perch == perches.pillow_perch { return knot }
+  column_gap = min((@width / 2.0 - 66.0) / F64(perches.outer_column), 122.0)
+
+  // The top row stays clear of the clock and the buttons, whose size is in pixels.
+  headroom = 60.0 + 56.0 / @scale
+  row_gap = min((@height + knot.y - headroom) / F64(perches.top_row), 210.0)
+  point(F64(perch.column) * column_gap, knot.y - F64(perch.row) * row_gap)
+}
+
+// The dream at one moment, as it drifts. The time is in seconds.
+pub data Sky { stage: Stage, perches: Map<Thing, Perch>, time: F64 }
+
+pub fn Sky.place(self, thing: Thing) -> Point {
+  perch = @perches.get(thing) else panic("a thing is given its perch when it buds")
+  if thing == :pillow { return knot }
+
+  // Each thing sits a little off its perch, so that the web doesn't look ruled.
+  quirk = F64(Int(thing))
+  offset = point((quirk * 12.9).sin() * 11.0, (quirk * 7.3).cos() * 9.0)
+  drift = point((@time * 0.6 + quirk).sin() * 5.0, (@time * 0.9 + quirk * 2.0).cos() * 5.0)
+  @stage.place(perch) + offset + drift
+}
+
+pub fn Sky.curve(self, strand: Strand) -> Curve {
+  (start, end) = (@place(strand.from), @place(strand.to))
+  quirk = F64(Int(strand.from) * 5 + Int(strand.to))
+  slack = (end - start).sideways() * ((end - start).length() * 0.2)
+  Curve {
+    start,
+    start_handle: start.toward(end, 0.35) + slack * (quirk + @time * 0.5).sin(),
+    end_handle: start.toward(end, 0.65) - slack * (quirk + 0.7 + @time * 0.5).sin(),
+    end,
+  }
+}

@@ -79,7 +79,7 @@ fn Weaver.bud(edit self, dream: Web) -> Strand? {
   known = dream.things + dream.buds() + dream.swallowed
   next = try @cast.first_where(it => not known.has(it) and not @spots(dream, it).is_empty())
   spots = @spots(dream, next)
-  weights = spots.map(((from, perch)) => @bud_weight(from, next, perch))
+  weights = spots.map(((from, perch)) => @perch_weight(dream, perch) * @tie_weight(from, next))
   (from, perch) = spots[try @rng.weighted(weights)]
   @perches[next] = perch
   Strand { from, to: next }
@@ -100,11 +100,16 @@ fn Weaver.spots(self, dream: Web, bud: Thing) -> List<(Thing, Perch)> {
   spots
 }
 
-fn Weaver.bud_weight(self, from: Thing, bud: Thing, perch: Perch) -> F64 {
-  // High perches are favored, so that the dream fills the sky and doesn't huddle by the bed.
-  height = F64(perch.row * perch.row)
-  is_hostage = from.is_nightmare() and not bud.is_nightmare()
-  if is_hostage { height * F64(Int(@day)) / 4.0 } else { height }
+// High perches on the emptier side are favored, so that the dream fills the sky.
+fn Weaver.perch_weight(self, dream: Web, perch: Perch) -> F64 {
+  lean = dream.things.sum(thing => @perch(thing).column)
+  balance = if lean * perch.column < 0 { 12.0 } else { 1.0 }
+  F64(perch.row * perch.row) * balance
+}
+
+// Treats never grow from nightmares on Monday, and do so more often with each night after it.
+fn Weaver.tie_weight(self, from: Thing, bud: Thing) -> F64 {
+  if from.is_nightmare() and not bud.is_nightmare() { F64(Int(@day)) / 4.0 } else { 1.0 }
 }
 
 // A new link between two neighbors that are both in the dream.

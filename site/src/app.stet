@@ -1,14 +1,10 @@
-import ./pictures/bed { Bed }
-import ./pictures/dream { Dream }
-import ./pictures/room { Room }
+import ./game
+import ./pictures/scene { Scene }
 import ./pictures/stage { Sky, Stage }
-import ./rules/night { Night }
 import ./screen
 
-var tonight = Night(:monday, 1)
-
 live stage = Stage.filling(screen.width, screen.height)
-live sky = Sky { stage: @stage, perches: @tonight.weaver.perches, time: 0.0 }
+live sky = Sky { stage: @stage, perches: game.tonight.weaver.perches, time: game.drift }
 
 view Page() {
   <main>
@@ -17,9 +13,7 @@ view Page() {
       role="img"
       aria-label="The dream"
     >
-      <Room stage={@stage} dawn={0.0}/>
-      <Bed is_awake={false} is_uneasy={false}/>
-      <Dream dream={@tonight.web} sky={@sky}/>
+      <Scene tonight={game.tonight} sky={@sky}/>
     </svg>
   </main>
 }

@@ -5,6 +5,14 @@ path.strand, .wisp path, .knot {
   stroke-linecap: round;
 }
 
+path.strand { animation: take-hold 0.6s; }
+path.strand.touched { stroke: #7df3e1; stroke-width: 7; }
+
+.ring { fill: none; stroke: #7df3e1; stroke-width: 4; stroke-linecap: round; stroke-dasharray: 9 11.25; opacity: 0; }
+.hanging .ring { opacity: 1; animation: turn 9s linear infinite; }
+.thing .bubble { animation: arrive 0.5s; }
+.hanging .bubble { animation: arrive 0.5s, tremble 0.22s alternate infinite; }
+
 .wisp { opacity: 0.45; animation: fade-in 0.5s; }
 .wisp .dots { stroke: #b9d4ff; stroke-dasharray: 0 10; }
 .wisp .thread { stroke: #b9d4ff; stroke-width: 1.5; }
@@ -13,3 +21,11 @@ path.strand, .wisp path, .knot {
 .bud .bubble { scale: 0.7; }
 
 @keyframes fade-in { from { opacity: 0; } }
+@keyframes take-hold { from { stroke: #fff; stroke-width: 9; } }
+@keyframes arrive { from { scale: 0.7; } 55% { scale: 1.14; } }
+@keyframes turn { to { rotate: 1turn; } }
+@keyframes tremble { from { rotate: -5deg; } to { rotate: 5deg; } }
+
+@media (prefers-reduced-motion: reduce) {
+  .thing .bubble, .hanging .bubble, .hanging .ring { animation: none; }
+}

@@ -1,13 +1,18 @@
 // The web that floats over the bed.
+import ../rules/paths { Strand }
 import ../rules/web { Web, Wisp }
 import ./figure { Bubble }
 import ./stage { Sky }
 
-pub view Dream(dream: Web, sky: Sky) {
+// The strand that the snout is touching is lit, and so is everything that hangs by it.
+pub view Dream(dream: Web, sky: Sky, touched: Strand?) {
+  live hanging = touched.map(strand => dream.hanging_by(strand)) else []
+
   for wisp in dream.wisps key wisp.strand { <FaintStrand wisp={wisp} sky={sky}/> }
   for strand in dream.strands key strand {
     <path
       class="strand"
+      class.touched={strand == touched}
       data-from={strand.from.noun}
       data-to={strand.to.noun}
       d={sky.curve(strand).svg()}
@@ -25,7 +30,13 @@ pub view Dream(dream: Web, sky: Sky) {
   }
 
   for thing in dream.things if thing != :pillow {
-    <g class="thing" data-thing={thing.noun} transform="translate({sky.place(thing).svg()})">
+    <g
+      class="thing"
+      class.hanging={@hanging.has(thing)}
+      data-thing={thing.noun}
+      transform="translate({sky.place(thing).svg()})"
+    >
+      <circle class="ring" r="58"/>
       <g class="bubble"><Bubble thing={thing}/></g>
     </g>
   }

@@ -2,7 +2,34 @@
 
 @palette { color: #f4c152 }
 
-:root { color-scheme: dark; }
-body { margin: 0; background: #1b1640; }
-svg[role="img"] { display: block; }
-.floor { fill: #1b1640; }
+:root {
+  color-scheme: dark;
+  --font-heading: "Iowan Old Style", "Palatino Linotype", Palatino, Georgia, serif;
+  --radius: 14px;
+  --deep: #1b1640;
+  --cream: #fff4dc;
+  --soft: #c9c2ee;
+  --gold: #ffd98a;
+  --mint: #7df3e1;
+  --rose: #ff9dbd;
+}
+
+body { margin: 0; background: var(--deep); color: var(--cream); }
+
+/* The sizes of the picture come from screen.stet, since the dream is laid out to fit them. */
+main { position: relative; display: grid; grid-template: var(--picture-height) 1fr / 100%; min-height: 100dvh; outline: none; }
+main.beside { grid-template: var(--picture-height) / var(--picture-width) minmax(0, 1fr); }
+
+.picture { display: block; width: 100%; height: 100%; user-select: none; }
+.phase-dreaming .picture { touch-action: none; }
+.floor { fill: var(--deep); }
+.daylight, .floor { transition: opacity 1.2s, fill 1.2s; }
+
+.panel { display: flex; flex-direction: column; gap: 18px; padding: clamp(20px, 3vw, 40px); }
+.beside .panel { justify-content: safe center; overflow-y: auto; }
+.panel > * { flex: none; margin: 0; }
+.panel h1 { font-size: clamp(1.9rem, 3.6vw, 2.9rem); line-height: 1.05; font-weight: 600; outline: none; }
+.panel .lead { font: 1.15rem / 1.4 var(--font-heading); }
+.panel .row > button { min-height: 46px; padding-inline: 18px; font-size: 1rem; }
+
+dialog { background: #262058; color: var(--cream); border-color: #463d8c; }

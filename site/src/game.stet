@@ -1,19 +1,61 @@
 // The night that's being played, and all that changes it.
 import router
+import ./pictures/gulp { Gulp, gulp_time }
+import ./pictures/scene
 import ./rules/night { Night }
 import ./screen
 
 // A hidden tab gets no frames, so a long gap counts as a short one.
 const longest_frame = 100
 
+pub type Phase = bedtime | dreaming | paused | morning
+
+pub var phase = Phase.bedtime
+
 // The address can name a dream, so that two people can try the same one.
 pub var seed = router.query("dream")?.to_int() else Random.below(1_000_000)
 pub var tonight = Night(:monday, @seed)
 
+pub var latest_gulp: Gulp? = none
+
 // The seconds for which the dream has drifted, which only the pictures use.
 pub var drift = 0.0
 
+// Starts the night, or goes on with it after a pause.
+pub fn play() {
+  @phase = :dreaming
+  settle_in()
+}
+
+// Presses are ignored while this runs, or a double click on the button that starts play would bite.
+action settle_in() {
+  restart if running
+
+  await sleep(350ms)
+}
+
+pub fn pause() {
+  if @phase == :dreaming { @phase = :paused }
+}
+
+pub fn bite() {
+  if @phase != :dreaming or settle_in.running { return }
+  :sniffing(leg, time) = @tonight.snout else return
+  share = scene.share_along(leg, time, @tonight.day.pace)
+  meal = @tonight.bite() else return
+  @latest_gulp = Gulp { strand: leg.strand, share, meal }
+}
+
+task pause_when_left {
+  loop {
+    await Window.wait_for(["blur"])
+    pause()
+  }
+}
+
 task run_frames {
+  run while @phase != :paused
+
   var last_frame = (await Window.next_frame()).floor()
   loop {
     now = (await Window.next_frame()).floor()
@@ -24,5 +66,22 @@ task run_frames {
 
 fn pass(elapsed: u16) {
   if not screen.prefers_stillness { @drift += F64(elapsed) / 1000.0 }
-  @tonight.wander(elapsed, none)
+  if edit @latest_gulp is some(latest) { latest.age += elapsed }
+  if @latest_gulp is some(latest) and latest.age >= gulp_time { @latest_gulp = none }
+  match @phase {
+    // Until the night starts, the snout shows how it moves while the clock stands still.
+    :bedtime => @tonight.wander(elapsed, none)
+    :dreaming => dream_on(elapsed)
+    :paused | :morning => {}
+  }
+}
+
+fn dream_on(elapsed: u16) {
+  @tonight.advance(elapsed, none)
+  if @tonight.is_over() { wake() }
+}
+
+fn wake() {
+  @phase = :morning
+  @latest_gulp = none
 }

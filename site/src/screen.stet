@@ -2,8 +2,8 @@
 
 var size = Window.size()
 
-pub live width = F64(@size.0)
-pub live height = F64(@size.1)
+live width = F64(@size.0)
+live height = F64(@size.1)
 
 pub var prefers_stillness = Window.matches_media("(prefers-reduced-motion: reduce)")
 
@@ -12,4 +12,16 @@ task follow_size {
     await Window.wait_for(["resize"])
     @size = Window.size()
   }
+}
+
+const bar_height = 76.0
+
+// A panel goes beside the picture if the window is wide enough, and otherwise below it.
+pub live is_wide = @width > @height * 1.15
+
+// The picture's width and height in pixels.
+pub fn picture_size(has_panel: Bool) -> (F64, F64) {
+  if not has_panel { return (@width, @height - bar_height) }
+  if @is_wide { return (@width - min(@width * 0.48, 460.0), @height) }
+  (@width, @height * 0.54)
 }

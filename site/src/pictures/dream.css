@@ -13,7 +13,7 @@ path.strand.touched { stroke: #7df3e1; stroke-width: 7; }
 .thing .bubble { animation: arrive 0.5s; }
 .hanging .bubble { animation: arrive 0.5s, tremble 0.22s alternate infinite; }
 
-.wisp { opacity: 0.45; animation: fade-in 0.5s; }
+.wisp { opacity: 0.6; animation: fade-in 0.5s; }
 .wisp .dots { stroke: #b9d4ff; stroke-dasharray: 0 10; }
 .wisp .thread { stroke: #b9d4ff; stroke-width: 1.5; }
 

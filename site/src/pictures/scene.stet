@@ -2,35 +2,50 @@
 import math { tau }
 import ../rules/night { Night }
 import ../rules/snout { Leg }
+import ../rules/week
 import ./bed { Bed }
 import ./curve { Point }
 import ./dream { Dream }
+import ./gulp { Gulp, Slurp }
 import ./room { Room }
 import ./stage { Sky }
 import ./tapir { Nose, Snout, Tapir }
 
-pub view Scene(tonight: Night, sky: Sky) {
-  live line = tapir.snout_line(snout_tip(tonight, sky), sky.time)
+pub view Scene(tonight: Night, sky: Sky, latest: Gulp?) {
+  live line = tapir.snout_line(snout_tip(tonight, sky, latest), sky.time)
+  live is_uneasy = tonight.web.things.any(thing => thing.is_nightmare())
 
-  <Room stage={sky.stage} dawn={0.0}/>
-  <Bed is_awake={false} is_uneasy={tonight.web.things.any(thing => thing.is_nightmare())}/>
-  <Snout line={@line} lump={none}/>
-  <Tapir belly={tonight.web.swallowed} is_content={false}/>
+  <Room stage={sky.stage} dawn={dawn(tonight)}/>
+  <Bed is_awake={tonight.is_over()} is_uneasy={@is_uneasy}/>
+  <Snout line={@line} lump={latest?.lump()}/>
+  <Tapir
+    belly={tonight.web.swallowed}
+    is_content={tonight.is_over() or latest?.lump() is not none}
+  />
   <Dream dream={tonight.web} sky={sky} touched={tonight.touched()}/>
+  if latest is some(bite) { <Slurp latest={bite} sky={sky}/> }
   <Nose line={@line}/>
 }
 
-fn snout_tip(tonight: Night, sky: Sky) -> Point {
+// The sky pales through the last hour, as a warning, but stays dark enough to see faint strands.
+fn dawn(tonight: Night) -> F64 {
+  if tonight.is_over() { return 1.0 }
+  last_hour = tonight.time - (week.night_length - week.hour_length)
+  (0.3 * F64(max(last_hour, 0)) / F64(week.hour_length)).round_to(2)
+}
+
+fn snout_tip(tonight: Night, sky: Sky, latest: Gulp?) -> Point {
+  if tonight.is_over() { return tapir.resting_tip }
   match tonight.snout {
     :sniffing(leg, time) => sky.curve(leg.strand).at(share_along(leg, time, tonight.day.pace))
-    :chewing(at, _) => sky.place(at)
+    :chewing(at, _) => latest?.tip(sky, at) else sky.place(at)
     :idle => sky.place(:pillow)
   }
 }
 
 // The snout hurries across the things and lingers between them, where it's plain which strand it's
 // on.
-fn share_along(leg: Leg, time: Int, pace: Int) -> F64 {
+pub fn share_along(leg: Leg, time: Int, pace: Int) -> F64 {
   even = F64(time) / F64(pace)
   eased = even + 0.1 * (even * tau).sin()
   if leg.is_forward { eased } else { 1.0 - eased }

@@ -44,18 +44,21 @@ pub fn Weaver.perch(self, thing: Thing) -> Perch {
   @perches.get(thing) else panic("a thing is given its perch when it buds")
 }
 
-// The web as it is at midnight.
+// The web as it is at midnight. Its pleasant part gets a couple of links first, so that even
+// Monday's has some rings in it.
 pub fn Weaver.opening_web(edit self) -> Web {
   var dream = Web()
-  for turn in 0..@day.opening + @day.tangles {
-    proposal = if turn < @day.opening { @bud(dream) } else { @link(dream) }
-
-    // allow(slow-guard): a web has only a few dozen strands to look through.
-    if proposal is some(strand) { dream.sprout(strand) }
-    dream.grow(web.faint_time)
-  }
-
+  for _ in 0..@day.opening { settle(edit dream, @bud(dream)) }
+  gentle = dream.things.filter(thing => not thing.is_nightmare())
+  for _ in 0..2 { settle(edit dream, @link(dream, gentle)) }
+  for _ in 0..@day.tangles { settle(edit dream, @link(dream, dream.things)) }
   dream
+}
+
+fn settle(edit dream: Web, proposal: Strand?) {
+  // allow(slow-guard): a web has only a few dozen strands to look through.
+  if proposal is some(strand) { dream.sprout(strand) }
+  dream.grow(web.faint_time)
 }
 
 // The strand to sprout at this time of night, if one is due.
@@ -68,7 +71,7 @@ pub fn Weaver.propose(edit self, dream: Web, time: Int) -> Strand? {
   // A link that would still be faint at dawn isn't worth starting.
   if @next_link_time <= time < night_length - web.faint_time {
     @next_link_time += @day.link_gap
-    return @link(dream)
+    return @link(dream, dream.things)
   }
 
   none
@@ -112,10 +115,10 @@ fn Weaver.tie_weight(self, from: Thing, bud: Thing) -> F64 {
   if from.is_nightmare() and not bud.is_nightmare() { F64(Int(@day)) / 4.0 } else { 1.0 }
 }
 
-// A new link between two neighbors that are both in the dream.
-fn Weaver.link(edit self, dream: Web) -> Strand? {
-  links = dream.things
-    .flat_map(from => dream.things.map(to => Strand { from, to }))
+// A new link between two of these things that are neighbors.
+fn Weaver.link(edit self, dream: Web, among: [Thing]) -> Strand? {
+  links = among
+    .flat_map(from => among.map(to => Strand { from, to }))
     .filter(it => dream.can_sprout(it) and @perch(it.from).is_beside(@perch(it.to)))
   links[try @rng.weighted(links.map(it => link_weight(dream, it)))]
 }

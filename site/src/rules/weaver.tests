@@ -26,7 +26,7 @@ test "no two things share a perch, and strands join only neighbors" (
   var dream = weaver.opening_web()
   for choice in bites[..min(bites.size, 20)] {
     if weaver.bud(dream) is some(strand) { dream.sprout(strand) }
-    if weaver.link(dream) is some(strand) { dream.sprout(strand) }
+    if weaver.link(dream, dream.things) is some(strand) { dream.sprout(strand) }
     dream.grow(1600)
     if dream.strands.get(Int(choice) % 32) is some(strand) { _ = dream.bite(copy strand) }
 

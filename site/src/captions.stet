@@ -1,0 +1,47 @@
+// The words that are shown during the night.
+import ./rules/things { Thing }
+import ./rules/week { hour_length }
+
+// The time on the bedroom clock, to the last ten minutes.
+pub fn clock(time: Int) -> Text {
+  (hour, minute) = (time / hour_length, time % hour_length * 6 / hour_length * 10)
+  "{if hour == 0 { 12 } else { hour }}:{minute.zero_pad(2)}"
+}
+
+// A long list would be gone before it could be read, so it's counted.
+fn listed(some_things: [Thing]) -> Text {
+  match some_things {
+    [one] => "the {one.noun}"
+    [one, other] => "the {one.noun} and the {other.noun}"
+    else => {
+      nightmares = some_things.count(thing => thing.is_nightmare())
+      counts = [(nightmares, "nightmare"), (some_things.size - nightmares, "treat")]
+      counts
+        .filter(((n, _)) => n > 0)
+        .map(((n, kind)) => n.with_noun(kind, "{kind}s"))
+        .join(" and ")
+    }
+  }
+}
+
+pub fn warning(hanging: [Thing]) -> Text {
+  if hanging.is_empty() {
+    "A bite here would free nothing."
+  } else {
+    "A bite here would take {listed(hanging)}."
+  }
+}
+
+pub fn outcome(meal: [Thing]) -> Text {
+  if meal.is_empty() { return "Snip! Nothing came loose." }
+  cry = if meal.all(thing => thing.is_nightmare()) { "Slurp!" } else { "Oh no!" }
+  "{cry} Down went {listed(meal)}."
+}
+
+expect [0, 1999, 2000, 12_000, 71_999, 72_050].map(clock)
+  == ["12:00", "12:00", "12:10", "1:00", "5:50", "6:00"]
+
+expect warning([:wolf, :cake]) == "A bite here would take the wolf and the cake."
+expect warning([:wolf, :cake, :bat]) == "A bite here would take 2 nightmares and 1 treat."
+expect outcome([:wolf, :snake, :bat]) == "Slurp! Down went 3 nightmares."
+expect outcome([:wolf, :cake]) == "Oh no! Down went the wolf and the cake."

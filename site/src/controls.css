@@ -1,0 +1,34 @@
+header {
+  position: absolute;
+  inset: 0 0 auto;
+  display: flex;
+  align-items: center;
+  gap: clamp(4px, 1.5vw, 20px);
+  padding: 10px clamp(10px, 2vw, 24px);
+  pointer-events: none;
+}
+
+header button { pointer-events: auto; flex: none; width: 40px; height: 40px; color: var(--cream); font-size: 1.2rem; }
+h1 { margin: 0; font-size: clamp(1rem, 4.4vw, 1.35rem); white-space: nowrap; }
+[role="timer"] { color: var(--gold); font-variant-numeric: tabular-nums; }
+progress { display: block; width: clamp(8.5rem, 20vw, 14rem); height: 5px; margin-top: 4px; }
+
+.score { display: grid; margin: 0 0 0 auto; font-size: 0.85rem; line-height: 1.3; text-align: end; color: var(--soft); }
+.lost { color: var(--rose); }
+
+footer {
+  display: flex;
+  align-items: center;
+  justify-content: center;
+  gap: 16px;
+  padding: 0 16px 8px;
+  min-height: 0;
+}
+
+.caption { flex: 0 1 30rem; color: var(--soft); font: italic clamp(1rem, 2vw, 1.25rem) / 1.25 var(--font-heading); }
+.caption p { margin: 0; }
+.caption.tasty { color: var(--mint); }
+.caption.costly { color: var(--rose); }
+
+.bite { flex: none; width: clamp(7rem, 30vw, 10rem); height: 56px; border-radius: 28px; font-size: 1.25rem; touch-action: none; user-select: none; }
+.bite.busy { opacity: 0.45; }

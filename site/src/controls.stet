@@ -1,0 +1,79 @@
+// What's shown round the picture while the night is being played.
+import icons { Icon }
+import widgets/dialog
+import ./captions
+import ./game
+import ./rules/tally { Tally }
+import ./rules/week
+
+pub view TopBar() {
+  live eaten = Tally.of(game.tonight.web)
+
+  <header>
+    <div class="clock">
+      <h1>
+        {game.tonight.day.title} " " <span role="timer">{captions.clock(game.tonight.time)}</span>
+      </h1>
+      <progress
+        aria-label="Time until morning"
+        max={week.night_length}
+        value={game.tonight.time}
+      ></progress>
+    </div>
+    <p class="score">
+      <span>{@eaten.nightmares_eaten.with_noun("nightmare", "nightmares")} " eaten"</span>
+      <span class.lost={@eaten.treats_eaten > 0}>
+        {@eaten.treats_eaten.with_noun("treat", "treats")} " lost"
+      </span>
+    </p>
+    <button class="icon ghost" aria-label="Pause" on.click={game.pause()}>
+      <Icon name={icons.pause}/>
+    </button>
+  </header>
+}
+
+pub view BottomBar() {
+  live touched = game.tonight.touched()
+  live hanging = @touched.map(strand => game.tonight.web.hanging_by(strand))
+  live meal = if @touched is none { game.latest_gulp?.meal } else { none }
+  live at_stake = @hanging else @meal else []
+
+  <footer>
+    <div
+      class="caption"
+      class.tasty={not @at_stake.is_empty()}
+      class.costly={@at_stake.any(thing => not thing.is_nightmare())}
+    >
+      if @hanging is some(things) {
+        <p>{captions.warning(things)}</p>
+      } else if @meal is none {
+        <p>"The tapir waits for a new dream."</p>
+      }
+
+      <p role="status">
+        if @meal is some(things) { {captions.outcome(things)} }
+      </p>
+    </div>
+    // A click comes only when the button is let go, which is too late for a finger or a mouse. One
+    // with no count is from the keyboard or a screen reader.
+    <button
+      class="primary bite"
+      class.busy={@touched is none}
+      autofocus
+      on.pointerdown={if event.button == 0 { game.bite() }}
+      on.click={if event.click_count == 0 { game.bite() }}
+    >
+      "Bite"
+    </button>
+  </footer>
+}
+
+pub view Paused() {
+  <dialog.Dialog aria-label="Paused" on.close={game.play()}>
+    <h2>"The tapir holds its breath"</h2>
+    <p>"Nothing grows until you come back."</p>
+    <div class="row">
+      <button class="primary" autofocus on.click={game.play()}>"Keep dreaming"</button>
+    </div>
+  </dialog.Dialog>
+}

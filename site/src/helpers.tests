@@ -1,0 +1,34 @@
+import test_tabs { BrowserTab, becomes_true, css, open_tab, wait }
+import ./rules/things { Thing }
+
+// Monday's dream number 2 opens like this.
+//
+//     wolf - pillow - staircase - kite - balloon - sandcastle - whale
+//                                  |
+//                                storm
+pub fn open_dream() -> BrowserTab {
+  tab = open_tab("/?dream=2")
+  tab.set_frame_rate(10)
+  tab
+}
+
+pub fn strand(from: Str, to: Str) -> Text { "[data-from='{from}'][data-to='{to}']" }
+
+pub fn await_snout(tab: BrowserTab, from: Str, to: Str) {
+  expect becomes_true(30s, () => tab.count(css(".touched{strand(from, to)}")) == 1)
+}
+
+// Nothing grows before the night starts, so this gets to a strand with the web still as above.
+pub fn start_on(from: Str, to: Str) -> BrowserTab {
+  tab = open_dream()
+  await_snout(tab, from, to)
+  tab.click("Start Monday night")
+  wait(400ms)
+  tab
+}
+
+// The things that are drawn with this class, in alphabetical order.
+pub fn drawn(tab: BrowserTab, kind: Str) -> List<Text> {
+  nouns = Thing.all.map(thing => "{thing.noun}")
+  nouns.filter(noun => tab.count(css(".{kind}[data-thing='{noun}']")) > 0).sorted()
+}

@@ -1,0 +1,68 @@
+// What a bite looks like: the strand snaps, what came loose is sucked in, and a lump goes down.
+import ../rules/night { chew_time }
+import ../rules/paths { Strand }
+import ../rules/things { Thing }
+import ./curve { Point }
+import ./figure { Bubble }
+import ./stage { Sky }
+
+// The latest bite. Its share says how far along the strand it was.
+pub data Gulp { strand: Strand, share: F64, meal: List<Thing>, age: Int = 0 }
+
+const slurp_time = 700
+pub const gulp_time = 1600
+
+// How far the gulp is through the part of it between two ages, from 0 to 1.
+fn Gulp.progress(self, from: Int, to: Int) -> F64 {
+  (F64(@age - from) / F64(to - from)).clamp(0.0, 1.0)
+}
+
+fn Gulp.site(self, sky: Sky) -> Point { sky.curve(@strand).at(@share) }
+
+// The snout stays where it bit until it has slurped, and then draws back to what's left.
+pub fn Gulp.tip(self, sky: Sky, next_stop: Thing) -> Point {
+  @site(sky).toward(sky.place(next_stop), @progress(slurp_time, chew_time))
+}
+
+pub fn Gulp.lump(self) -> F64? {
+  if @meal.is_empty() { return none }
+  1.3 - 1.4 * @progress(slurp_time / 2, gulp_time)
+}
+
+pub view Slurp(latest: Gulp, sky: Sky) {
+  live site = latest.site(sky)
+  live snap = latest.progress(0, slurp_time / 2)
+  live pull = latest.progress(0, slurp_time).powi(2)
+
+  if @pull < 1.0 {
+    // The two halves of the strand spring back to its ends.
+    <path
+      d={sky.curve(latest.strand).svg()}
+      pathLength="1"
+      stroke-dasharray="{(latest.share * (1.0 - @snap)).to_fixed(3)} {@snap.to_fixed(3)} 1"
+      fill="none"
+      stroke="#7df3e1"
+      stroke-width="5"
+    />
+    <g
+      transform="translate({@site.svg()})"
+      opacity={1.0 - @snap}
+      stroke="#fff"
+      stroke-width="4"
+      stroke-linecap="round"
+    >
+      for ray in 0..8 {
+        <path d="M {22.0 + 36.0 * @snap} 0 h 12" transform="rotate({ray * 45})"/>
+      }
+    </g>
+    for thing in latest.meal {
+      at = sky.place(thing).toward(@site, @pull)
+      <g
+        class="slurped"
+        transform="translate({at.svg()}) rotate({@pull * 300.0}) scale({1.0 - 0.9 * @pull})"
+      >
+        <Bubble thing={thing}/>
+      </g>
+    }
+  }
+}

@@ -21,7 +21,7 @@ main { position: relative; display: grid; grid-template: var(--picture-height) 1
 main.beside { grid-template: var(--picture-height) / var(--picture-width) minmax(0, 1fr); }
 
 .picture { display: block; width: 100%; height: 100%; user-select: none; }
-.phase-dreaming .picture { touch-action: none; }
+.phase-dreaming .picture { touch-action: none; cursor: none; }
 .floor { fill: var(--deep); }
 .daylight, .floor { transition: opacity 1.2s, fill 1.2s; }
 

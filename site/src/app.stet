@@ -1,22 +1,18 @@
 // The page: the picture, with the controls round it at night and a panel beside it otherwise.
 import ./bedtime { Bedtime }
 import ./controls { BottomBar, Paused, TopBar }
+import ./firefly { Firefly }
 import ./game
+import ./layout
 import ./pictures/scene { Scene }
-import ./pictures/stage { Sky, Stage }
 import ./screen
-
-live has_panel = game.phase is :bedtime | :morning
-live pixels = screen.picture_size(@has_panel)
-live layout = Stage.filling(@pixels.0, @pixels.1)
-live sky = Sky { stage: @layout, perches: game.tonight.weaver.perches, time: game.drift }
 
 view Page() {
   <main
     class="phase-{game.phase.name}"
-    class.beside={@has_panel and screen.is_wide}
-    style.--picture-width="{@pixels.0}px"
-    style.--picture-height="{@pixels.1}px"
+    class.beside={layout.has_panel and screen.is_wide}
+    style.--picture-width="{layout.pixels.0}px"
+    style.--picture-height="{layout.pixels.1}px"
     on.keydown={press_key(event)}
   >
     <Picture/>
@@ -38,14 +34,24 @@ view Picture() {
 
   <svg
     class="picture"
-    viewBox="{@layout.corner().svg()} {@layout.width} {@layout.height}"
+    viewBox="{layout.frame.corner().svg()} {layout.frame.width} {layout.frame.height}"
     preserveAspectRatio="xMidYMax slice"
     role="img"
     aria-label="The dream: {@names}"
-    on.pointerdown={if event.button == 0 { game.bite() }}
+    on.pointerdown={press_picture(event)}
+    on.pointermove={if game.phase != :morning { firefly.follow(event) }}
+    on.pointerleave={if not event.touch { firefly.dismiss() }}
   >
-    <Scene tonight={game.tonight} sky={@sky} latest={game.latest_gulp}/>
+    <Scene tonight={game.tonight} sky={layout.sky} latest={game.latest_gulp} lure={firefly.lure}/>
+    <Firefly/>
   </svg>
+}
+
+// A finger can't hover, so on the picture it only moves the firefly, and it bites with the button.
+fn press_picture(event: PointerEvent) {
+  if game.phase == :morning { return }
+  firefly.follow(event)
+  if event.button == 0 and not event.touch { game.bite() }
 }
 
 fn press_key(event: KeyEvent) {
@@ -54,6 +60,10 @@ fn press_key(event: KeyEvent) {
     // A key that's held down mustn't go on biting.
     " " => if not event.repeat { game.bite() }
     "Enter" if event.repeat => {}
+    "ArrowLeft" => firefly.hop(-1.0, 0.0)
+    "ArrowRight" => firefly.hop(1.0, 0.0)
+    "ArrowUp" => firefly.hop(0.0, -1.0)
+    "ArrowDown" => firefly.hop(0.0, 1.0)
     "Escape" | "p" => game.pause()
     else => return
   }

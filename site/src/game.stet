@@ -1,5 +1,6 @@
 // The night that's being played, and all that changes it.
 import router
+import ./firefly
 import ./pictures/gulp { Gulp, gulp_time }
 import ./pictures/scene
 import ./rules/night { Night }
@@ -70,18 +71,19 @@ fn pass(elapsed: u16) {
   if @latest_gulp is some(latest) and latest.age >= gulp_time { @latest_gulp = none }
   match @phase {
     // Until the night starts, the snout shows how it moves while the clock stands still.
-    :bedtime => @tonight.wander(elapsed, none)
+    :bedtime => @tonight.wander(elapsed, firefly.lure)
     :dreaming => dream_on(elapsed)
     :paused | :morning => {}
   }
 }
 
 fn dream_on(elapsed: u16) {
-  @tonight.advance(elapsed, none)
+  @tonight.advance(elapsed, firefly.lure)
   if @tonight.is_over() { wake() }
 }
 
 fn wake() {
   @phase = :morning
   @latest_gulp = none
+  firefly.dismiss()
 }

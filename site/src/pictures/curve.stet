@@ -9,6 +9,9 @@ pub fn Point.length(self) -> F64 { @x.hypot(@y) }
 pub fn Point.degrees(self) -> F64 { @y.atan2(@x).to_degrees() }
 pub fn Point.toward(self, other: Point, share: F64) -> Point { self + (other - self) * share }
 
+// How far this goes in a direction, which is a step of length one.
+pub fn Point.along(self, direction: Point) -> F64 { @x * direction.x + @y * direction.y }
+
 // A step of length one, at right angles to this direction.
 pub fn Point.sideways(self) -> Point { point(-@y, @x) / max(@length(), 0.001) }
 

@@ -6,6 +6,7 @@ path.strand, .wisp path, .knot {
 }
 
 path.strand { animation: take-hold 0.6s; }
+path.strand.lured { stroke: #e4ff7a; stroke-width: 4.5; }
 path.strand.touched { stroke: #7df3e1; stroke-width: 7; }
 
 .ring { fill: none; stroke: #7df3e1; stroke-width: 4; stroke-linecap: round; stroke-dasharray: 9 11.25; opacity: 0; }

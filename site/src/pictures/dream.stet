@@ -5,13 +5,14 @@ import ./figure { Bubble }
 import ./stage { Sky }
 
 // The strand that the snout is touching is lit, and so is everything that hangs by it.
-pub view Dream(dream: Web, sky: Sky, touched: Strand?) {
+pub view Dream(dream: Web, sky: Sky, touched: Strand?, lure: Strand?) {
   live hanging = touched.map(strand => dream.hanging_by(strand)) else []
 
   for wisp in dream.wisps key wisp.strand { <FaintStrand wisp={wisp} sky={sky}/> }
   for strand in dream.strands key strand {
     <path
       class="strand"
+      class.lured={strand == lure}
       class.touched={strand == touched}
       data-from={strand.from.noun}
       data-to={strand.to.noun}

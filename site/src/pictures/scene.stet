@@ -1,6 +1,7 @@
 // The whole picture, from the back to the front.
 import math { tau }
 import ../rules/night { Night }
+import ../rules/paths { Strand }
 import ../rules/snout { Leg }
 import ../rules/week
 import ./bed { Bed }
@@ -11,7 +12,7 @@ import ./room { Room }
 import ./stage { Sky }
 import ./tapir { Nose, Snout, Tapir }
 
-pub view Scene(tonight: Night, sky: Sky, latest: Gulp?) {
+pub view Scene(tonight: Night, sky: Sky, latest: Gulp?, lure: Strand?) {
   live line = tapir.snout_line(snout_tip(tonight, sky, latest), sky.time)
   live is_uneasy = tonight.web.things.any(thing => thing.is_nightmare())
 
@@ -22,7 +23,7 @@ pub view Scene(tonight: Night, sky: Sky, latest: Gulp?) {
     belly={tonight.web.swallowed}
     is_content={tonight.is_over() or latest?.lump() is not none}
   />
-  <Dream dream={tonight.web} sky={sky} touched={tonight.touched()}/>
+  <Dream dream={tonight.web} sky={sky} touched={tonight.touched()} lure={lure}/>
   if latest is some(bite) { <Slurp latest={bite} sky={sky}/> }
   <Nose line={@line}/>
 }

@@ -1,0 +1,1 @@
+.firefly { transition: translate 0.09s ease-out; pointer-events: none; }

@@ -1,0 +1,42 @@
+import test_tabs { becomes_true, css, open_blank_tab, wait }
+import ./helpers { open_dream, start_on, strand }
+
+with test_tabs
+
+test "the firefly is under the pointer, and the snout goes straight to its strand" {
+  tab = open_dream()
+  tab.click("Start Monday night")
+  tab.hover(css(".thing[data-thing=storm]"))
+  wait(200ms)
+  expect tab.count(css(".lured{strand("kite", "storm")}")) == 1
+  expect tab.bounding_box(css(".firefly"))
+    .overlaps(tab.bounding_box(css(".thing[data-thing=storm] .ring")))
+  expect becomes_true(5500ms, () => tab.count(css(".touched.lured")) == 1)
+
+  tab.point_at(css(".picture"), -600.0, -60.0)
+  expect tab.count(css(".lured")) == 0
+  tab.hover("Bite")
+  expect tab.count(css(".firefly")) == 0
+}
+
+test "the arrow keys hop the firefly from strand to strand" {
+  tab = start_on("pillow", "wolf")
+  tab.press("left")
+  expect tab.count(css(".lured{strand("pillow", "wolf")}")) == 1
+  tab.press("right")
+  expect tab.count(css(".lured{strand("pillow", "staircase")}")) == 1
+  tab.press("up")
+  expect tab.count(css(".lured{strand("kite", "storm")}")) == 1
+}
+
+test "a finger on the picture leaves the firefly there, and bites only with the button" {
+  tab = open_blank_tab()
+  tab.add_touch_screen()
+  tab.visit("/?dream=2")
+  tab.tap("Start Monday night")
+  wait(400ms)
+  tab.tap(css(".picture"))
+  expect tab.count(css(".firefly")) == 1 and tab.count(css(".strand")) == 7
+  tab.tap("Bite")
+  expect tab.count(css(".strand")) < 7
+}

@@ -1,0 +1,9 @@
+// How the picture fits the window just now.
+import ./game
+import ./pictures/stage { Sky, Stage }
+import ./screen
+
+pub live has_panel = game.phase is :bedtime | :morning
+pub live pixels = screen.picture_size(@has_panel)
+pub live frame = Stage.filling(@pixels.0, @pixels.1)
+pub live sky = Sky { stage: @frame, perches: game.tonight.weaver.perches, time: game.drift }

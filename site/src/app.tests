@@ -5,58 +5,68 @@ with test_tabs
 
 test "at bedtime the snout wanders, but nothing grows and nothing can be bitten" {
   tab = open_dream()
-  await_snout(tab, "sandcastle", "whale")
+  await_snout(tab, "storm", "clock")
   tab.click(css(".picture"))
   wait(10s)
   expect drawn(tab, "thing")
-    == ["balloon", "kite", "sandcastle", "staircase", "storm", "whale", "wolf"]
-  expect tab.count(css(".strand")) == 7 and tab.count(css(".wisp")) == 0
+    == ["balloon", "bat", "clock", "kite", "sandcastle", "staircase", "storm", "teapot", "whale"]
+  expect tab.count(css(".strand")) == 11 and tab.count(css(".wisp")) == 0
   expect tab.count(css(".touched")) == 1
 }
 
 test "each kind of press bites off a nightmare that hangs by one thread" {
-  tab = start_on("kite", "storm")
-  expect drawn(tab, "hanging") == ["storm"] and tab.is_visible("A bite here would take the storm.")
+  tab = start_on("balloon", "bat")
+  expect drawn(tab, "hanging") == ["bat"] and tab.is_visible("A bite here would take the bat.")
   match each("space", "enter", "button", "picture") {
     "button" => tab.click("Bite")
     "picture" => tab.click(css(".picture"))
     key => tab.press(key)
   }
 
-  expect drawn(tab, "thing") == ["balloon", "kite", "sandcastle", "staircase", "whale", "wolf"]
-  expect drawn(tab, "eaten") == ["storm"] and tab.count(css(".strand")) == 6
-  expect tab.texts(css(".caption p")) == ["Slurp! Down went the storm."]
+  expect drawn(tab, "thing")
+    == ["balloon", "clock", "kite", "sandcastle", "staircase", "storm", "teapot", "whale"]
+  expect drawn(tab, "eaten") == ["bat"] and tab.count(css(".strand")) == 10
+  expect tab.texts(css(".caption p")) == ["Slurp! Down went the bat."]
   expect tab.texts(css(".score span")) == ["1 nightmare eaten", "0 treats lost"]
 }
 
 test "a careless bite takes the treats too" {
-  tab = start_on("staircase", "kite")
-  loose: List<Text> = ["balloon", "kite", "sandcastle", "storm", "whale"]
+  tab = start_on("pillow", "staircase")
+  loose: List<Text> = ["balloon", "bat", "clock", "sandcastle", "staircase", "storm", "teapot"]
   expect drawn(tab, "hanging") == loose
   tab.press("space")
-  expect drawn(tab, "eaten") == loose and drawn(tab, "thing") == ["staircase", "wolf"]
-  expect tab.is_visible("Oh no! Down went 1 nightmare and 4 treats.")
-  expect tab.texts(css(".score span")) == ["1 nightmare eaten", "4 treats lost"]
-  expect tab.count(css(".slurped")) == 5
+  expect drawn(tab, "eaten") == loose and drawn(tab, "thing") == ["kite", "whale"]
+  expect tab.is_visible("Oh no! Down went 3 nightmares and 4 treats.")
+  expect tab.texts(css(".score span")) == ["3 nightmares eaten", "4 treats lost"]
+  expect tab.count(css(".slurped")) == 7
   wait(1s)
   expect tab.count(css(".slurped")) == 0
 }
 
+test "a bite through a ring cuts that strand alone, and swallows nothing" {
+  tab = start_on("pillow", "kite")
+  expect drawn(tab, "hanging") == [] and tab.is_visible("A bite here would free nothing.")
+  tab.press("space")
+  expect tab.count(css(".strand")) == 10
+    and tab.count(css(".strand{strand("pillow", "kite")}")) == 0
+  expect tab.count(css(".thing")) == 9 and tab.is_visible("Snip! Nothing came loose.")
+}
+
 test "a double click bites only once" {
-  tab = start_on("kite", "storm")
+  tab = start_on("balloon", "bat")
   tab.double_click("Bite")
   wait(1200ms)
-  expect tab.count(css(".strand")) == 6 and tab.count(css(".touched")) == 1
+  expect tab.count(css(".strand")) == 10 and tab.count(css(".touched")) == 1
 }
 
 test "a key that's held down bites only once" {
-  tab = start_on("kite", "storm")
+  tab = start_on("balloon", "bat")
   key = each("space", "enter")
   tab.key_down(key)
   wait(1200ms)
   tab.key_repeat(key)
   tab.key_up(key)
-  expect tab.count(css(".strand")) == 6 and tab.count(css(".touched")) == 1
+  expect tab.count(css(".strand")) == 10 and tab.count(css(".touched")) == 1
 }
 
 test "the second half of a double click on Start doesn't bite" {
@@ -64,34 +74,34 @@ test "the second half of a double click on Start doesn't bite" {
   tab.click("Start Monday night")
   wait(200ms)
   tab.click(css(".picture"))
-  expect tab.count(css(".strand")) == 7
+  expect tab.count(css(".strand")) == 11
 }
 
 test "a new strand is faint for three seconds, and then holds" {
-  tab = start_on("pillow", "wolf")
+  tab = start_on("pillow", "kite")
   wait(1200ms)
   from = tab.attribute(css(".wisp"), "data-from") else panic("nothing has sprouted")
   to = tab.attribute(css(".wisp"), "data-to") else panic("nothing has sprouted")
   wait(2700ms)
-  expect tab.count(css(".wisp{strand(from, to)}")) == 1 and tab.count(css(".strand")) == 7
+  expect tab.count(css(".wisp{strand(from, to)}")) == 1 and tab.count(css(".strand")) == 11
   wait(400ms)
   expect tab.count(css(".wisp{strand(from, to)}")) == 0
-  expect tab.count(css(".strand{strand(from, to)}")) == 1 and tab.count(css(".strand")) == 8
+  expect tab.count(css(".strand{strand(from, to)}")) == 1 and tab.count(css(".strand")) == 12
 }
 
 test "a pause stops the clock, and the press that ends it doesn't bite" {
-  tab = start_on("pillow", "wolf")
+  tab = start_on("pillow", "kite")
   wait(2100ms)
   if each(true, false) { tab.click("Pause") } else { tab.press("escape") }
   wait(1m)
   expect tab.is_visible(role(:dialog, "Paused")) and tab.texts(css("[role=timer]")) == ["12:10"]
   tab.press("space")
   wait(1800ms)
-  expect tab.texts(css("[role=timer]")) == ["12:20"] and tab.count(css(".strand")) == 7
+  expect tab.texts(css("[role=timer]")) == ["12:20"] and tab.count(css(".strand")) == 11
 }
 
 test "going to another tab pauses the night" {
-  tab = start_on("pillow", "wolf")
+  tab = start_on("pillow", "kite")
   tab.hide()
   wait(5m)
   tab.show()

@@ -6,12 +6,14 @@ with test_tabs
 test "the firefly is under the pointer, and the snout goes straight to its strand" {
   tab = open_dream()
   tab.click("Start Monday night")
-  tab.hover(css(".thing[data-thing=storm]"))
+  tab.hover(css(".thing[data-thing=bat]"))
   wait(200ms)
-  expect tab.count(css(".lured{strand("kite", "storm")}")) == 1
+  expect tab.count(css(".lured{strand("balloon", "bat")}")) == 1
   expect tab.bounding_box(css(".firefly"))
-    .overlaps(tab.bounding_box(css(".thing[data-thing=storm] .ring")))
-  expect becomes_true(5500ms, () => tab.count(css(".touched.lured")) == 1)
+    .overlaps(tab.bounding_box(css(".thing[data-thing=bat] .ring")))
+
+  // It has set off toward the whale, so it has five strands to go along first, at 1.3 s each.
+  expect becomes_true(6500ms, () => tab.count(css(".touched.lured")) == 1)
 
   tab.point_at(css(".picture"), -600.0, -60.0)
   expect tab.count(css(".lured")) == 0
@@ -20,13 +22,16 @@ test "the firefly is under the pointer, and the snout goes straight to its stran
 }
 
 test "the arrow keys hop the firefly from strand to strand" {
-  tab = start_on("pillow", "wolf")
-  tab.press("left")
-  expect tab.count(css(".lured{strand("pillow", "wolf")}")) == 1
+  tab = start_on("pillow", "kite")
+  tab.press("up")
+  expect tab.count(css(".lured{strand("pillow", "whale")}")) == 1
   tab.press("right")
   expect tab.count(css(".lured{strand("pillow", "staircase")}")) == 1
   tab.press("up")
-  expect tab.count(css(".lured{strand("kite", "storm")}")) == 1
+  expect tab.count(css(".lured{strand("staircase", "balloon")}")) == 1
+  tab.press("down")
+  tab.press("left")
+  expect tab.count(css(".lured{strand("pillow", "whale")}")) == 1
 }
 
 test "a finger on the picture leaves the firefly there, and bites only with the button" {
@@ -36,7 +41,7 @@ test "a finger on the picture leaves the firefly there, and bites only with the 
   tab.tap("Start Monday night")
   wait(400ms)
   tab.tap(css(".picture"))
-  expect tab.count(css(".firefly")) == 1 and tab.count(css(".strand")) == 7
+  expect tab.count(css(".firefly")) == 1 and tab.count(css(".strand")) == 11
   tab.tap("Bite")
-  expect tab.count(css(".strand")) < 7
+  expect tab.count(css(".strand")) < 11
 }

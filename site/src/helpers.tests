@@ -3,9 +3,11 @@ import ./rules/things { Thing }
 
 // Monday's dream number 2 opens like this.
 //
-//     wolf - pillow - staircase - kite - balloon - sandcastle - whale
-//                                  |
-//                                storm
+//                                       bat
+//                                        |
+//     whale - pillow - staircase ---- balloon - storm - clock
+//         \   /            |             |
+//          kite        sandcastle --- teapot
 pub fn open_dream() -> BrowserTab {
   tab = open_tab("/?dream=2")
   tab.set_frame_rate(10)

@@ -23,7 +23,7 @@ test "the night ends at six, and then nothing can be bitten" (day: Day) {
 test "left alone, all of Monday's things arrive and new links grow" {
   var night = Night(:monday, each(1, 2, 3))
   night.run_for(night_length)
-  expect night.web.things.size == 1 + 7 + 5 and night.web.strands.size > 12 + 5
+  expect night.web.things.size == 1 + 8 + 6 and night.web.strands.size > 14 + 5
 }
 
 test "after the whole dream is eaten, the snout waits for a new one and sets off again" {

@@ -106,8 +106,8 @@ fn Weaver.spots(self, dream: Web, bud: Thing) -> List<(Thing, Perch)> {
 // High perches on the emptier side are favored, so that the dream fills the sky.
 fn Weaver.perch_weight(self, dream: Web, perch: Perch) -> F64 {
   lean = dream.things.sum(thing => @perch(thing).column)
-  balance = if lean * perch.column < 0 { 12.0 } else { 1.0 }
-  F64(perch.row * perch.row) * balance
+  balance = if lean * perch.column < 0 { 20.0 } else { 1.0 }
+  F64(perch.row) * balance
 }
 
 // Treats never grow from nightmares on Monday, and do so more often with each night after it.

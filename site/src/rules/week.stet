@@ -6,13 +6,13 @@
 
 pub table Day | title: Str | treats: Int | frights: Int | opening: Int | tangles: Int
     | link_gap: Int | pace: Int {
-  monday    | "Monday"    | 7  | 5 | 7  | 0 | 5500 | 1300
-  tuesday   | "Tuesday"   | 8  | 5 | 8  | 1 | 4300 | 1200
-  wednesday | "Wednesday" | 8  | 6 | 9  | 1 | 3500 | 1100
-  thursday  | "Thursday"  | 9  | 6 | 10 | 2 | 2900 | 1000
-  friday    | "Friday"    | 9  | 7 | 11 | 2 | 2500 | 900
-  saturday  | "Saturday"  | 10 | 8 | 12 | 2 | 2200 | 800
-  sunday    | "Sunday"    | 10 | 9 | 13 | 3 | 1900 | 700
+  monday    | "Monday"    | 8  | 6 | 9  | 0 | 5500 | 1300
+  tuesday   | "Tuesday"   | 9  | 6 | 9  | 1 | 4300 | 1200
+  wednesday | "Wednesday" | 9  | 7 | 10 | 1 | 3500 | 1100
+  thursday  | "Thursday"  | 10 | 7 | 10 | 2 | 2900 | 1000
+  friday    | "Friday"    | 10 | 8 | 11 | 2 | 2500 | 900
+  saturday  | "Saturday"  | 11 | 8 | 12 | 2 | 2200 | 800
+  sunday    | "Sunday"    | 11 | 9 | 13 | 3 | 1900 | 700
 }
 
 // A night runs from midnight to six.

@@ -10,7 +10,6 @@
   --cream: #fff4dc;
   --soft: #c9c2ee;
   --gold: #ffd98a;
-  --mint: #7df3e1;
   --rose: #ff9dbd;
 }
 
@@ -19,6 +18,11 @@ body { margin: 0; background: var(--deep); color: var(--cream); }
 /* The sizes of the picture come from screen.stet, since the dream is laid out to fit them. */
 main { position: relative; display: grid; grid-template: var(--picture-height) 1fr / 100%; min-height: 100dvh; outline: none; }
 main.beside { grid-template: var(--picture-height) / var(--picture-width) minmax(0, 1fr); }
+
+/* The strand under the snout, what hangs by it and the caption all show what a bite would do. */
+[data-stakes="nothing"] { --stakes: #f4f1ff; }
+[data-stakes="tasty"] { --stakes: #6df5d0; }
+[data-stakes="costly"] { --stakes: #ff8a4c; }
 
 .picture { display: block; width: 100%; height: 100%; user-select: none; }
 .phase-dreaming .picture { touch-action: none; cursor: none; }

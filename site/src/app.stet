@@ -10,6 +10,7 @@ import ./screen
 view Page() {
   <main
     class="phase-{game.phase.name}"
+    data-stakes={game.stakes.name}
     class.beside={layout.has_panel and screen.is_wide}
     style.--picture-width="{layout.pixels.0}px"
     style.--picture-height="{layout.pixels.1}px"

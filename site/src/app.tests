@@ -17,6 +17,7 @@ test "at bedtime the snout wanders, but nothing grows and nothing can be bitten"
 test "each kind of press bites off a nightmare that hangs by one thread" {
   tab = start_on("balloon", "bat")
   expect drawn(tab, "hanging") == ["bat"] and tab.is_visible("A bite here would take the bat.")
+  expect tab.attribute(css("main"), "data-stakes") == "tasty"
   match each("space", "enter", "button", "picture") {
     "button" => tab.click("Bite")
     "picture" => tab.click(css(".picture"))
@@ -33,7 +34,7 @@ test "each kind of press bites off a nightmare that hangs by one thread" {
 test "a careless bite takes the treats too" {
   tab = start_on("pillow", "staircase")
   loose: List<Text> = ["balloon", "bat", "clock", "sandcastle", "staircase", "storm", "teapot"]
-  expect drawn(tab, "hanging") == loose
+  expect drawn(tab, "hanging") == loose and tab.attribute(css("main"), "data-stakes") == "costly"
   tab.press("space")
   expect drawn(tab, "eaten") == loose and drawn(tab, "thing") == ["kite", "whale"]
   expect tab.is_visible("Oh no! Down went 3 nightmares and 4 treats.")

@@ -24,6 +24,14 @@ fn listed(some_things: [Thing]) -> Text {
   }
 }
 
+// Whether a mouthful is empty, is all nightmares, or has a treat in it.
+pub type Stakes = nothing | tasty | costly
+
+pub fn stakes(mouthful: [Thing]) -> Stakes {
+  if mouthful.is_empty() { return :nothing }
+  if mouthful.all(thing => thing.is_nightmare()) { :tasty } else { :costly }
+}
+
 pub fn warning(hanging: [Thing]) -> Text {
   if hanging.is_empty() {
     "A bite here would free nothing."
@@ -33,9 +41,11 @@ pub fn warning(hanging: [Thing]) -> Text {
 }
 
 pub fn outcome(meal: [Thing]) -> Text {
-  if meal.is_empty() { return "Snip! Nothing came loose." }
-  cry = if meal.all(thing => thing.is_nightmare()) { "Slurp!" } else { "Oh no!" }
-  "{cry} Down went {listed(meal)}."
+  match stakes(meal) {
+    :nothing => "Snip! Nothing came loose."
+    :tasty => "Slurp! Down went {listed(meal)}."
+    :costly => "Oh no! Down went {listed(meal)}."
+  }
 }
 
 expect [0, 1999, 2000, 12_000, 71_999, 72_050].map(clock)

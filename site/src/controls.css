@@ -25,10 +25,8 @@ footer {
   min-height: 0;
 }
 
-.caption { flex: 0 1 30rem; color: var(--soft); font: italic clamp(1rem, 2vw, 1.25rem) / 1.25 var(--font-heading); }
+.caption { flex: 0 1 30rem; color: var(--stakes); font: italic clamp(1rem, 2vw, 1.25rem) / 1.25 var(--font-heading); }
 .caption p { margin: 0; }
-.caption.tasty { color: var(--mint); }
-.caption.costly { color: var(--rose); }
 
 .bite { flex: none; width: clamp(7rem, 30vw, 10rem); height: 56px; border-radius: 28px; font-size: 1.25rem; touch-action: none; user-select: none; }
 .bite.busy { opacity: 0.45; }

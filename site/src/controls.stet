@@ -33,18 +33,11 @@ pub view TopBar() {
 }
 
 pub view BottomBar() {
-  live touched = game.tonight.touched()
-  live hanging = @touched.map(strand => game.tonight.web.hanging_by(strand))
-  live meal = if @touched is none { game.latest_gulp?.meal } else { none }
-  live at_stake = @hanging else @meal else []
+  live meal = if game.hanging is none { game.latest_gulp?.meal } else { none }
 
   <footer>
-    <div
-      class="caption"
-      class.tasty={not @at_stake.is_empty()}
-      class.costly={@at_stake.any(thing => not thing.is_nightmare())}
-    >
-      if @hanging is some(things) {
+    <div class="caption">
+      if game.hanging is some(things) {
         <p>{captions.warning(things)}</p>
       } else if @meal is none {
         <p>"The tapir waits for a new dream."</p>
@@ -58,7 +51,7 @@ pub view BottomBar() {
     // with no count is from the keyboard or a screen reader.
     <button
       class="primary bite"
-      class.busy={@touched is none}
+      class.busy={game.hanging is none}
       autofocus
       on.pointerdown={if event.button == 0 { game.bite() }}
       on.click={if event.click_count == 0 { game.bite() }}

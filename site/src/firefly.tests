@@ -12,8 +12,8 @@ test "the firefly is under the pointer, and the snout goes straight to its stran
   expect tab.bounding_box(css(".firefly"))
     .overlaps(tab.bounding_box(css(".thing[data-thing=bat] .ring")))
 
-  // It has set off toward the whale, so it has five strands to go along first, at 1.3 s each.
-  expect becomes_true(6500ms, () => tab.count(css(".touched.lured")) == 1)
+  // It has set off toward the whale, so it has five strands to go along first, at 0.9 s each.
+  expect becomes_true(4600ms, () => tab.count(css(".touched.lured")) == 1)
 
   tab.point_at(css(".picture"), -600.0, -60.0)
   expect tab.count(css(".lured")) == 0

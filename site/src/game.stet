@@ -1,5 +1,6 @@
 // The night that's being played, and all that changes it.
 import router
+import ./captions
 import ./firefly
 import ./pictures/gulp { Gulp, gulp_time }
 import ./pictures/scene
@@ -18,6 +19,10 @@ pub var seed = router.query("dream")?.to_int() else Random.below(1_000_000)
 pub var tonight = Night(:monday, @seed)
 
 pub var latest_gulp: Gulp? = none
+
+// What a bite would swallow just now, unless there's nothing to bite.
+pub live hanging = @tonight.touched().map(strand => @tonight.web.hanging_by(strand))
+pub live stakes = captions.stakes(@hanging else @latest_gulp?.meal else [])
 
 // The seconds for which the dream has drifted, which only the pictures use.
 pub var drift = 0.0

@@ -7,9 +7,9 @@ path.strand, .wisp path, .knot {
 
 path.strand { animation: take-hold 0.6s; }
 path.strand.lured { stroke: #e4ff7a; stroke-width: 4.5; }
-path.strand.touched { stroke: #7df3e1; stroke-width: 7; }
+path.strand.touched { stroke: var(--stakes); stroke-width: 7; }
 
-.ring { fill: none; stroke: #7df3e1; stroke-width: 4; stroke-linecap: round; stroke-dasharray: 9 11.25; opacity: 0; }
+.ring { fill: none; stroke: var(--stakes); stroke-width: 4; stroke-linecap: round; stroke-dasharray: 9 11.25; opacity: 0; }
 .hanging .ring { opacity: 1; animation: turn 9s linear infinite; }
 .thing .bubble { animation: arrive 0.5s; }
 .hanging .bubble { animation: arrive 0.5s, tremble 0.22s alternate infinite; }

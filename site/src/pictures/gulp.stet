@@ -41,7 +41,7 @@ pub view Slurp(latest: Gulp, sky: Sky) {
       pathLength="1"
       stroke-dasharray="{(latest.share * (1.0 - @snap)).to_fixed(3)} {@snap.to_fixed(3)} 1"
       fill="none"
-      stroke="#7df3e1"
+      stroke="#fff"
       stroke-width="5"
     />
     <g

@@ -100,8 +100,11 @@ pub fn Night.advance(edit self, elapsed: u16, lure: Strand?) {
 pub fn Night.wander(edit self, elapsed: u16, lure: Strand?) {
   claim identical(@web, old @web) and @time == old @time
 
+  // The snout hurries on its way to a lure, and slows down again once it's there.
+  is_hurrying = lure is not none and lure != @touched()
+  stride = if is_hurrying { Int(elapsed) * 3 / 2 } else { Int(elapsed) }
   @snout = match @snout {
-    :sniffing(leg, time) if time + elapsed < @day.pace => :sniffing(leg, time + elapsed)
+    :sniffing(leg, time) if time + stride < @day.pace => :sniffing(leg, time + stride)
     :chewing(at, time) if time + elapsed < chew_time => :chewing(at, time + elapsed)
     else => {
       next = @trail.go_on(@web.strands, @snout.next_stop(), lure, edit @rng)

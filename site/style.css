@@ -27,6 +27,7 @@ main.beside { grid-template: var(--picture-height) / var(--picture-width) minmax
 .picture { display: block; width: 100%; height: 100%; user-select: none; }
 .phase-dreaming .picture { touch-action: none; cursor: none; }
 .floor { fill: var(--deep); }
+.phase-morning .floor { fill: #b9836c; }
 .daylight, .floor { transition: opacity 1.2s, fill 1.2s; }
 
 .panel { display: flex; flex-direction: column; gap: 18px; padding: clamp(20px, 3vw, 40px); }

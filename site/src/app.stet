@@ -4,6 +4,7 @@ import ./controls { BottomBar, Paused, TopBar }
 import ./firefly { Firefly }
 import ./game
 import ./layout
+import ./morning { Morning }
 import ./pictures/scene { Scene }
 import ./screen
 
@@ -23,7 +24,7 @@ view Page() {
         <TopBar/>
         <BottomBar/>
       }
-      :morning => {}
+      :morning => <Morning/>
     }
 
     if game.phase == :paused { <Paused/> }

@@ -67,6 +67,7 @@ pub view Paused() {
     <p>"Nothing grows until you come back."</p>
     <div class="row">
       <button class="primary" autofocus on.click={game.play()}>"Keep dreaming"</button>
+      <button on.click={game.start_over()}>"Back to bedtime"</button>
     </div>
   </dialog.Dialog>
 }

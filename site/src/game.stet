@@ -5,6 +5,7 @@ import ./firefly
 import ./pictures/gulp { Gulp, gulp_time }
 import ./pictures/scene
 import ./rules/night { Night }
+import ./rules/week { Day }
 import ./screen
 
 // A hidden tab gets no frames, so a long gap counts as a short one.
@@ -15,7 +16,7 @@ pub type Phase = bedtime | dreaming | paused | morning
 pub var phase = Phase.bedtime
 
 // The address can name a dream, so that two people can try the same one.
-pub var seed = router.query("dream")?.to_int() else Random.below(1_000_000)
+pub var seed = router.query("dream")?.to_int() else any_seed()
 pub var tonight = Night(:monday, @seed)
 
 pub var latest_gulp: Gulp? = none
@@ -26,6 +27,24 @@ pub live stakes = captions.stakes(@hanging else @latest_gulp?.meal else [])
 
 // The seconds for which the dream has drifted, which only the pictures use.
 pub var drift = 0.0
+
+fn any_seed() -> Int { Random.below(1_000_000) }
+
+// Goes to bedtime on this day, with a new dream.
+pub fn tuck_in(day: Day) {
+  @seed = any_seed()
+  prepare(day)
+}
+
+// Goes back to bedtime, with the same dream.
+pub fn start_over() { prepare(@tonight.day) }
+
+fn prepare(day: Day) {
+  @tonight = Night(day, @seed)
+  @phase = :bedtime
+  @latest_gulp = none
+  firefly.dismiss()
+}
 
 // Starts the night, or goes on with it after a pause.
 pub fn play() {

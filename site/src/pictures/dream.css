@@ -9,6 +9,8 @@ path.strand { animation: take-hold 0.6s; }
 path.strand.lured { stroke: #e4ff7a; stroke-width: 4.5; }
 path.strand.touched { stroke: var(--stakes); stroke-width: 7; }
 
+:global(.phase-morning) path.strand, :global(.phase-morning) .knot { stroke: #7a5390; }
+
 .ring { fill: none; stroke: var(--stakes); stroke-width: 4; stroke-linecap: round; stroke-dasharray: 9 11.25; opacity: 0; }
 .hanging .ring { opacity: 1; animation: turn 9s linear infinite; }
 .thing .bubble { animation: arrive 0.5s; }

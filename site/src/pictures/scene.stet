@@ -13,7 +13,7 @@ import ./stage { Sky }
 import ./tapir { Nose, Snout, Tapir }
 
 pub view Scene(tonight: Night, sky: Sky, latest: Gulp?, lure: Strand?) {
-  live line = tapir.snout_line(snout_tip(tonight, sky, latest), sky.time)
+  live line = if tonight.is_over() { tapir.resting_line } else { tapir.snout_line(snout_tip(tonight, sky, latest), sky.time) }
   live is_uneasy = tonight.web.things.any(thing => thing.is_nightmare())
 
   <Room stage={sky.stage} dawn={dawn(tonight)}/>
@@ -36,7 +36,6 @@ fn dawn(tonight: Night) -> F64 {
 }
 
 fn snout_tip(tonight: Night, sky: Sky, latest: Gulp?) -> Point {
-  if tonight.is_over() { return tapir.resting_tip }
   match tonight.snout {
     :sniffing(leg, time) => sky.curve(leg.strand).at(share_along(leg, time, tonight.day.pace))
     :chewing(at, _) => latest?.tip(sky, at) else sky.place(at)

@@ -1,0 +1,19 @@
+.morning { --edge: clamp(20px, 2.6vw, 34px); padding: 0; gap: 0; background: #fff6e6; color: #3d2c4d; }
+article { margin-block: auto; padding: var(--edge) var(--edge) 14px; font-family: var(--font-heading); }
+.eyebrow { margin: 0 0 4px; font-style: italic; color: #85607a; }
+.morning h1 { margin: 0 0 14px; font-size: 1.8rem; }
+
+ol { display: grid; gap: 6px; margin: 0; padding: 0; list-style: none; }
+li { display: flex; align-items: center; gap: 12px; margin: 0; font-size: 1.02rem; line-height: 1.22; animation: tell 0.5s backwards; }
+li svg { flex: none; width: 40px; height: 40px; border-radius: 50%; }
+li.nightmare { color: #a01a50; }
+.ending { margin: 14px 0 0; font-size: 1.1rem; font-style: italic; }
+
+footer { display: grid; gap: 12px; padding: 14px var(--edge) 18px; background: #fbe9cd; }
+:global(.beside) footer { position: sticky; bottom: 0; }
+.verdict { display: flex; flex-wrap: wrap; align-items: center; gap: 4px 16px; }
+.verdict p { display: grid; margin: 0; font-size: 0.88rem; line-height: 1.35; }
+
+@keyframes tell { from { opacity: 0; translate: 0 6px; } }
+@media (prefers-reduced-motion: reduce) { li { animation: none; } }
+@media (max-height: 520px) { :global(.beside) footer { position: static; } }

@@ -26,12 +26,16 @@ pub fn dismiss() { @place = none }
 pub view Firefly() {
   if @place is some(at) {
     <g class="firefly" style.translate="{at.x.round()}px {at.y.round()}px">
-      <circle r="30" fill="#e4ff7a" opacity="0.12"/>
-      <circle r="17" fill="#e4ff7a" opacity="0.25"/>
-      <ellipse cx="-8" cy="-8" rx="9" ry="4.5" fill="#fff" opacity="0.75" transform="rotate(14)"/>
-      <ellipse cx="8" cy="-8" rx="9" ry="4.5" fill="#fff" opacity="0.75" transform="rotate(-14)"/>
-      <ellipse rx="6.5" ry="8" fill="#e4ff7a"/>
-      <circle cy="-10" r="4.5" fill="#8a6a3c"/>
+      <FireflyFigure/>
     </g>
   }
+}
+
+pub view FireflyFigure() {
+  <circle r="30" fill="#e4ff7a" opacity="0.12"/>
+  <circle r="17" fill="#e4ff7a" opacity="0.25"/>
+  <ellipse cx="-8" cy="-8" rx="9" ry="4.5" fill="#fff" opacity="0.75" transform="rotate(14)"/>
+  <ellipse cx="8" cy="-8" rx="9" ry="4.5" fill="#fff" opacity="0.75" transform="rotate(-14)"/>
+  <ellipse rx="6.5" ry="8" fill="#e4ff7a"/>
+  <circle cy="-10" r="4.5" fill="#8a6a3c"/>
 }

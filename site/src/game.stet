@@ -5,7 +5,9 @@ import ./firefly
 import ./pictures/gulp { Gulp, gulp_time }
 import ./pictures/scene
 import ./rules/night { Night }
+import ./rules/tally { Tally }
 import ./rules/week { Day }
+import ./saved
 import ./screen
 
 // A hidden tab gets no frames, so a long gap counts as a short one.
@@ -17,7 +19,7 @@ pub var phase = Phase.bedtime
 
 // The address can name a dream, so that two people can try the same one.
 pub var seed = router.query("dream")?.to_int() else any_seed()
-pub var tonight = Night(:monday, @seed)
+pub var tonight = Night(first_day(), @seed)
 
 pub var latest_gulp: Gulp? = none
 
@@ -27,6 +29,10 @@ pub live stakes = captions.stakes(@hanging else @latest_gulp?.meal else [])
 
 // The seconds for which the dream has drifted, which only the pictures use.
 pub var drift = 0.0
+
+fn first_day() -> Day {
+  Day.from_name(router.query("night") else "") else saved.best_nights.next_day()
+}
 
 fn any_seed() -> Int { Random.below(1_000_000) }
 
@@ -108,6 +114,7 @@ fn dream_on(elapsed: u16) {
 
 fn wake() {
   @phase = :morning
+  saved.record(@tonight.day, Tally.of(@tonight.web).stars())
   @latest_gulp = none
   firefly.dismiss()
 }

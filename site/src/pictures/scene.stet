@@ -13,7 +13,12 @@ import ./stage { Sky }
 import ./tapir { Nose, Snout, Tapir }
 
 pub view Scene(tonight: Night, sky: Sky, latest: Gulp?, lure: Strand?) {
-  live line = if tonight.is_over() { tapir.resting_line } else { tapir.snout_line(snout_tip(tonight, sky, latest), sky.time) }
+  live line = if tonight.is_over() {
+    tapir.resting_line
+  } else {
+    tapir.snout_line(snout_tip(tonight, sky, latest), sky.time)
+  }
+
   live is_uneasy = tonight.web.things.any(thing => thing.is_nightmare())
 
   <Room stage={sky.stage} dawn={dawn(tonight)}/>

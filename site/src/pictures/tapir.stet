@@ -10,7 +10,12 @@ const shade: Literal = "#514789"
 const snout_root = Point { x: -124.0, y: -176.0 }
 
 // When it isn't stretched, the snout droops like any other tapir's.
-pub const resting_line = Curve { start: snout_root, start_handle: point(-106.0, -196.0), end_handle: point(-84.0, -190.0), end: point(-85.0, -160.0) }
+pub const resting_line = Curve {
+  start: snout_root,
+  start_handle: point(-106.0, -196.0),
+  end_handle: point(-84.0, -190.0),
+  end: point(-85.0, -160.0),
+}
 
 pub view Tapir(belly: [Thing], is_content: Bool) {
   live plumpness = 1.0 + 0.012 * F64(min(belly.size, 12))

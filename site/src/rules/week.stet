@@ -3,6 +3,7 @@
 // - opening: how many of those are there at midnight, and tangles: the extra strands among them
 // - link_gap: the time between new links
 // - pace: the time that the snout takes over a strand
+import json { Json }
 
 pub table Day | title: Str | treats: Int | frights: Int | opening: Int | tangles: Int
     | link_gap: Int | pace: Int {
@@ -14,6 +15,8 @@ pub table Day | title: Str | treats: Int | frights: Int | opening: Int | tangles
   saturday  | "Saturday"  | 11 | 8 | 12 | 2 | 2200 | 800
   sunday    | "Sunday"    | 11 | 9 | 13 | 3 | 1900 | 700
 }
+
+pub Day is Json
 
 // A night runs from midnight to six.
 pub const hour_length = 12_000

@@ -1,0 +1,18 @@
+ul { display: grid; gap: 14px; padding: 4px 0; list-style: none; }
+li { display: flex; align-items: center; gap: 14px; margin: 0; }
+li svg { flex: none; width: 46px; height: 46px; border-radius: 50%; }
+li p { margin: 0; font-size: 0.93rem; line-height: 1.4; color: var(--soft); }
+strong { color: var(--cream); }
+
+.with-finger { display: none; }
+@media (pointer: coarse) {
+  .with-finger { display: inline; }
+  .with-mouse { display: none; }
+}
+
+.week { --stars-width: 100%; }
+.week [role="group"] { display: grid; grid-template-columns: repeat(7, minmax(0, 1fr)); gap: 4px; }
+.week button { display: grid; gap: 5px; min-height: 48px; padding: 7px 3px; border: 1.5px solid transparent; border-radius: 10px; background: #272159; font-size: 0.85rem; text-align: center; }
+.week button:hover { background: #352d75; }
+.week button[aria-pressed="true"] { border-color: var(--gold); color: var(--gold); }
+.week p { margin: 8px 0 0; font-size: 0.8rem; color: var(--soft); }

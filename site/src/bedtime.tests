@@ -1,0 +1,33 @@
+import test_tabs { css, open_tab, wait }
+import ./helpers { start_on }
+
+with test_tabs
+
+test "a finished night is remembered, and the next visit starts on the night after" {
+  tab = start_on("balloon", "storm")
+  tab.press("space")
+  wait(73s)
+  tab.click("On to Tuesday")
+  expect tab.is_visible("Start Tuesday night") and tab.is_visible("Monday, best 1 star")
+  tab.visit("/")
+  expect tab.is_visible("Start Tuesday night") and tab.count(css(".week .earned")) == 1
+}
+
+test "any night can be chosen, and Sunday's dream is the biggest" {
+  tab = open_tab("/")
+  tab.click("Sunday")
+  expect tab.count(css(".thing")) == 13 and tab.texts(css("[aria-pressed=true]")) == ["Sun"]
+  tab.set_frame_rate(10)
+  tab.click("Start Sunday night")
+  wait(73s)
+  tab.click("Start a new week")
+  expect tab.is_visible("Start Monday night") and tab.is_visible("Sunday, best 0 stars")
+}
+
+test "the address can name a night, and nonsense there or in storage is ignored" {
+  tab = open_tab("/?night=friday&dream=-9223372036854775808")
+  expect tab.is_visible("Start Friday night")
+  tab.store(:local, "diary", `{"entries": [{"day": "monday", "stars": 99}]}`)
+  tab.visit("/?night=caturday&dream=soon")
+  expect tab.is_visible("Start Monday night") and tab.count(css(".earned")) == 0
+}

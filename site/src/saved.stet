@@ -1,0 +1,11 @@
+// What the browser keeps from one visit to the next.
+import storage
+import ./rules/diary { Diary }
+import ./rules/tally { Stars }
+import ./rules/week { Day }
+
+live diary_slot = storage.slot("diary", Diary {})
+
+pub live best_nights = @diary_slot.value
+
+pub fn record(day: Day, stars: Stars) { @diary_slot.change(it => it.record(day, stars)) }

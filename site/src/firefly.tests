@@ -10,7 +10,7 @@ test "the firefly is under the pointer, and the snout goes straight to its stran
   wait(200ms)
   expect tab.count(css(".lured{strand("balloon", "bat")}")) == 1
   expect tab.bounding_box(css(".firefly"))
-    .overlaps(tab.bounding_box(css(".thing[data-thing=bat] .ring")))
+    .overlaps(tab.bounding_box(css(".thing[data-thing=bat] .bubble")))
 
   // It has set off toward the whale, so it has five strands to go along first, at 0.9 s each.
   expect becomes_true(4600ms, () => tab.count(css(".touched.lured")) == 1)

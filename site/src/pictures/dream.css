@@ -11,8 +11,7 @@ path.strand.touched { stroke: var(--stakes); stroke-width: 7; }
 
 :global(.phase-morning) path.strand, :global(.phase-morning) .knot { stroke: #7a5390; }
 
-.ring { fill: none; stroke: var(--stakes); stroke-width: 4; stroke-linecap: round; stroke-dasharray: 9 11.25; opacity: 0; }
-.hanging .ring { opacity: 1; animation: turn 9s linear infinite; }
+.ring { fill: none; stroke: var(--stakes); stroke-width: 4; stroke-linecap: round; stroke-dasharray: 9 11.25; animation: turn 9s linear infinite; }
 .thing .bubble { animation: arrive 0.5s; }
 .hanging .bubble { animation: arrive 0.5s, tremble 0.22s alternate infinite; }
 
@@ -30,5 +29,5 @@ path.strand.touched { stroke: var(--stakes); stroke-width: 7; }
 @keyframes tremble { from { rotate: -5deg; } to { rotate: 5deg; } }
 
 @media (prefers-reduced-motion: reduce) {
-  .thing .bubble, .hanging .bubble, .hanging .ring { animation: none; }
+  .thing .bubble, .hanging .bubble, .ring { animation: none; }
 }

@@ -37,7 +37,7 @@ pub view Dream(dream: Web, sky: Sky, touched: Strand?, lure: Strand?) {
       data-thing={thing.noun}
       transform="translate({sky.place(thing).svg()})"
     >
-      <circle class="ring" r="58"/>
+      if @hanging.has(thing) { <circle class="ring" r="58"/> }
       <g class="bubble"><Bubble thing={thing}/></g>
     </g>
   }

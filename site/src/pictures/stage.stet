@@ -5,7 +5,7 @@ import ../rules/things { Thing }
 import ./curve { Curve, Point, point }
 
 // The least room that the bed and a whole dream need, in the picture's own units.
-const least_width = 700.0
+const least_width = 750.0
 const least_height = 840.0
 
 // The picture's origin is on the floor below the pillow, so everything in it has a negative y.
@@ -38,10 +38,12 @@ pub fn Sky.place(self, thing: Thing) -> Point {
   perch = @perches.get(thing) else panic("a thing is given its perch when it buds")
   if thing == :pillow { return knot }
 
-  // Each thing sits a little off its perch, so that the web doesn't look ruled.
+  // Each thing sits a little off its perch, so that the web doesn't look ruled. In a narrow
+  // window there's little room for that sideways.
+  leeway = ((@stage.width - least_width) / 60.0 + 2.0).clamp(2.0, 11.0)
   quirk = F64(Int(thing))
-  offset = point((quirk * 12.9).sin() * 11.0, (quirk * 7.3).cos() * 9.0)
-  drift = point((@time * 0.6 + quirk).sin() * 5.0, (@time * 0.9 + quirk * 2.0).cos() * 5.0)
+  offset = point((quirk * 12.9).sin() * leeway, (quirk * 7.3).cos() * 9.0)
+  drift = point((@time * 0.6 + quirk).sin() * 3.0, (@time * 0.9 + quirk * 2.0).cos() * 5.0)
   @stage.place(perch) + offset + drift
 }
 

@@ -1,0 +1,19 @@
+import test_tabs { css, open_tab, wait }
+
+with test_tabs
+
+test "the whole game fits a phone either way up, and follows a change of size" {
+  set_time_limit(120s)
+  tab = open_tab("/?night=sunday&dream=1")
+  tab.set_frame_rate(10)
+  tab.click("Start Sunday night")
+  for (wide, high) in [(320, 568), (844, 390), (1280, 800)] {
+    tab.resize(wide, high)
+    wait(200ms)
+    expect not tab.overflows_horizontally(css("html"))
+    for box in tab.bounding_boxes(css(".bite, header button, .thing .bubble > g")) {
+      expect box.x >= 0.0 and box.x + box.width <= F64(wide)
+      expect box.y >= 0.0 and box.y + box.height <= F64(high)
+    }
+  }
+}

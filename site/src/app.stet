@@ -6,6 +6,7 @@ import ./game
 import ./layout
 import ./morning { Morning }
 import ./pictures/scene { Scene }
+import ./saved
 import ./screen
 
 view Page() {
@@ -66,6 +67,7 @@ fn press_key(event: KeyEvent) {
     "ArrowRight" => firefly.hop(1.0, 0.0)
     "ArrowUp" => firefly.hop(0.0, -1.0)
     "ArrowDown" => firefly.hop(0.0, 1.0)
+    "m" => if not event.repeat { saved.toggle_sound() }
     "Escape" | "p" => game.pause()
     else => return
   }

@@ -4,6 +4,7 @@ import ./helpers { await_snout, drawn, open_dream, start_on, strand }
 with test_tabs
 
 test "at bedtime the snout wanders, but nothing grows and nothing can be bitten" {
+  set_time_limit(120s)
   tab = open_dream()
   await_snout(tab, "storm", "clock")
   tab.click(css(".picture"))
@@ -15,6 +16,7 @@ test "at bedtime the snout wanders, but nothing grows and nothing can be bitten"
 }
 
 test "each kind of press bites off a nightmare that hangs by one thread" {
+  set_time_limit(120s)
   tab = start_on("balloon", "bat")
   expect drawn(tab, "hanging") == ["bat"] and tab.is_visible("A bite here would take the bat.")
   expect tab.attribute(css("main"), "data-stakes") == "tasty"
@@ -71,6 +73,7 @@ test "a key that's held down bites only once" {
 }
 
 test "the second half of a double click on Start doesn't bite" {
+  set_time_limit(120s)
   tab = open_dream()
   tab.click("Start Monday night")
   wait(200ms)

@@ -1,9 +1,10 @@
 import test_tabs { css, open_tab, wait }
-import ./helpers { start_on }
+import ./helpers { open_quietly, start_on }
 
 with test_tabs
 
 test "a finished night is remembered, and the next visit starts on the night after" {
+  set_time_limit(120s)
   tab = start_on("balloon", "storm")
   tab.press("space")
   wait(73s)
@@ -14,10 +15,10 @@ test "a finished night is remembered, and the next visit starts on the night aft
 }
 
 test "any night can be chosen, and Sunday's dream is the biggest" {
-  tab = open_tab("/")
+  set_time_limit(120s)
+  tab = open_quietly("/")
   tab.click("Sunday")
   expect tab.count(css(".thing")) == 13 and tab.texts(css("[aria-pressed=true]")) == ["Sun"]
-  tab.set_frame_rate(10)
   tab.click("Start Sunday night")
   wait(73s)
   tab.click("Start a new week")

@@ -3,17 +3,17 @@ header {
   inset: 0 0 auto;
   display: flex;
   align-items: center;
-  gap: clamp(4px, 1.5vw, 20px);
+  gap: clamp(0px, 2vw - 6px, 12px);
   padding: 10px clamp(10px, 2vw, 24px);
   pointer-events: none;
 }
 
-header button { pointer-events: auto; flex: none; width: 40px; height: 40px; color: var(--cream); font-size: 1.2rem; }
-h1 { margin: 0; font-size: clamp(1rem, 4.4vw, 1.35rem); white-space: nowrap; }
+header button { pointer-events: auto; flex: none; width: clamp(32px, 10vw, 40px); min-width: 0; height: 40px; color: var(--cream); font-size: 1.2rem; }
+h1 { margin: 0; font-size: clamp(0.85rem, 4vw, 1.35rem); white-space: nowrap; }
 [role="timer"] { color: var(--gold); font-variant-numeric: tabular-nums; }
-progress { display: block; width: clamp(8.5rem, 20vw, 14rem); height: 5px; margin-top: 4px; }
+progress { display: block; width: clamp(6.5rem, 30vw, 14rem); height: 5px; margin-top: 4px; }
 
-.score { display: grid; margin: 0 0 0 auto; font-size: 0.85rem; line-height: 1.3; text-align: end; color: var(--soft); }
+.score { display: grid; margin: 0 0 0 auto; font-size: clamp(0.7rem, 3vw, 0.9rem); white-space: nowrap; line-height: 1.3; text-align: end; color: var(--soft); }
 .lost { color: var(--rose); }
 
 footer {

@@ -5,6 +5,7 @@ import ./captions
 import ./game
 import ./rules/tally { Tally }
 import ./rules/week
+import ./saved
 
 pub view TopBar() {
   live eaten = Tally.of(game.tonight.web)
@@ -26,6 +27,13 @@ pub view TopBar() {
         {@eaten.treats_eaten.with_noun("treat", "treats")} " lost"
       </span>
     </p>
+    <button
+      class="icon ghost"
+      aria-label={if saved.is_muted { "Turn sound on" } else { "Turn sound off" }}
+      on.click={saved.toggle_sound()}
+    >
+      <Icon name={if saved.is_muted { icons.volume_x } else { icons.volume_2 }}/>
+    </button>
     <button class="icon ghost" aria-label="Pause" on.click={game.pause()}>
       <Icon name={icons.pause}/>
     </button>

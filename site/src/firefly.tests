@@ -4,6 +4,7 @@ import ./helpers { open_dream, start_on, strand }
 with test_tabs
 
 test "the firefly is under the pointer, and the snout goes straight to its strand" {
+  set_time_limit(120s)
   tab = open_dream()
   tab.click("Start Monday night")
   tab.hover(css(".thing[data-thing=bat]"))
@@ -35,6 +36,7 @@ test "the arrow keys hop the firefly from strand to strand" {
 }
 
 test "a finger on the picture leaves the firefly there, and bites only with the button" {
+  set_time_limit(120s)
   tab = open_blank_tab()
   tab.add_touch_screen()
   tab.visit("/?dream=2")

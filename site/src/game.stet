@@ -9,6 +9,7 @@ import ./rules/tally { Tally }
 import ./rules/week { Day }
 import ./saved
 import ./screen
+import ./sound
 
 // A hidden tab gets no frames, so a long gap counts as a short one.
 const longest_frame = 100
@@ -56,6 +57,7 @@ fn prepare(day: Day) {
 pub fn play() {
   @phase = :dreaming
   settle_in()
+  sound.begin()
 }
 
 // Presses are ignored while this runs, or a double click on the button that starts play would bite.
@@ -74,6 +76,7 @@ pub fn bite() {
   :sniffing(leg, time) = @tonight.snout else return
   share = scene.share_along(leg, time, @tonight.day.pace)
   meal = @tonight.bite() else return
+  sound.bite(captions.stakes(meal))
   @latest_gulp = Gulp { strand: leg.strand, share, meal }
 }
 
@@ -109,11 +112,13 @@ fn pass(elapsed: u16) {
 
 fn dream_on(elapsed: u16) {
   @tonight.advance(elapsed, firefly.lure)
+  if @tonight.snout is :sniffing(leg, 0) { sound.sniff(leg.end()) }
   if @tonight.is_over() { wake() }
 }
 
 fn wake() {
   @phase = :morning
+  sound.dawn()
   saved.record(@tonight.day, Tally.of(@tonight.web).stars())
   @latest_gulp = none
   firefly.dismiss()

@@ -8,8 +8,12 @@ import ./rules/things { Thing }
 //     whale - pillow - staircase ---- balloon - storm - clock
 //         \   /            |             |
 //          kite        sandcastle --- teapot
-pub fn open_dream() -> BrowserTab {
-  tab = open_tab("/?dream=2")
+pub fn open_dream() -> BrowserTab { open_quietly("/?dream=2") }
+
+// Sound needs a real browser, where a whole night takes far longer to run.
+pub fn open_quietly(address: Str) -> BrowserTab {
+  tab = open_tab(address)
+  tab.store(:local, "muted", "true")
   tab.set_frame_rate(10)
   tab
 }

@@ -10,6 +10,7 @@ fn named_in_story(tab: BrowserTab) -> List<Text> {
 }
 
 test "the story names all that's still over the bed, and nothing that was swallowed" {
+  set_time_limit(120s)
   tab = start_on("pillow", "staircase")
   tab.press("space")
   wait(73s)
@@ -24,6 +25,7 @@ test "the story names all that's still over the bed, and nothing that was swallo
 }
 
 test "a late press doesn't skip the story, and the same dream can be tried again" {
+  set_time_limit(120s)
   tab = start_on("balloon", "storm")
   opening = drawn(tab, "thing")
   tab.press("space")

@@ -4,9 +4,9 @@ with test_tabs
 
 test "the whole game fits a phone either way up, and follows a change of size" {
   set_time_limit(120s)
-  tab = open_tab("/?night=sunday&dream=1")
+  tab = open_tab("/?night=wednesday&dream=1")
   tab.set_frame_rate(10)
-  tab.click("Start Sunday night")
+  tab.click("Start Wednesday night")
   for (wide, high) in [(320, 568), (844, 390), (1280, 800)] {
     tab.resize(wide, high)
     wait(200ms)

@@ -1,12 +1,13 @@
 // The page: the picture, with the controls round it at night and a panel beside it otherwise.
+import widgets/tooltips
 import ./bedtime { Bedtime }
 import ./controls { BottomBar, Paused, TopBar }
 import ./firefly { Firefly }
 import ./game
+import ./keys
 import ./layout
 import ./morning { Morning }
 import ./pictures/scene { Scene }
-import ./saved
 import ./screen
 
 view Page() {
@@ -16,7 +17,7 @@ view Page() {
     class.beside={layout.has_panel and screen.is_wide}
     style.--picture-width="{layout.pixels.0}px"
     style.--picture-height="{layout.pixels.1}px"
-    on.keydown={press_key(event)}
+    on.keydown={keys.press(event)}
   >
     <Picture/>
     match game.phase {
@@ -29,6 +30,7 @@ view Page() {
     }
 
     if game.phase == :paused { <Paused/> }
+    <tooltips.Tooltips/>
   </main>
 }
 
@@ -55,22 +57,4 @@ fn press_picture(event: PointerEvent) {
   if game.phase == :morning { return }
   firefly.follow(event)
   if event.button == 0 and not event.touch { game.bite() }
-}
-
-fn press_key(event: KeyEvent) {
-  if game.phase != :dreaming or event.ctrl or event.meta or event.alt { return }
-  match event.key {
-    // A key that's held down mustn't go on biting.
-    " " => if not event.repeat { game.bite() }
-    "Enter" if event.repeat => {}
-    "ArrowLeft" => firefly.hop(-1.0, 0.0)
-    "ArrowRight" => firefly.hop(1.0, 0.0)
-    "ArrowUp" => firefly.hop(0.0, -1.0)
-    "ArrowDown" => firefly.hop(0.0, 1.0)
-    "m" => if not event.repeat { saved.toggle_sound() }
-    "Escape" | "p" => game.pause()
-    else => return
-  }
-
-  event.prevent_default()
 }

@@ -99,6 +99,7 @@ test "a pause stops the clock, and the press that ends it doesn't bite" {
   if each(true, false) { tab.click("Pause") } else { tab.press("escape") }
   wait(1m)
   expect tab.is_visible(role(:dialog, "Paused")) and tab.texts(css("[role=timer]")) == ["12:10"]
+  expect tab.texts(css("dialog dt")).has("Firefly left")
   tab.press("space")
   wait(1800ms)
   expect tab.texts(css("[role=timer]")) == ["12:20"] and tab.count(css(".strand")) == 11

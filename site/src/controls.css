@@ -30,3 +30,6 @@ footer {
 
 .bite { flex: none; width: clamp(7rem, 30vw, 10rem); height: 56px; border-radius: 28px; font-size: 1.25rem; touch-action: none; user-select: none; }
 .bite.busy { opacity: 0.45; }
+
+.keys { margin-block: 14px 18px; }
+@media (pointer: coarse) { .keys :global(dl) { display: none; } }

@@ -3,6 +3,7 @@ import icons { Icon }
 import widgets/dialog
 import ./captions
 import ./game
+import ./keys { KeyList }
 import ./rules/tally { Tally }
 import ./rules/week
 import ./saved
@@ -30,11 +31,19 @@ pub view TopBar() {
     <button
       class="icon ghost"
       aria-label={if saved.is_muted { "Turn sound on" } else { "Turn sound off" }}
+      data-tip="Sound"
+      data-tip-keys="M"
       on.click={saved.toggle_sound()}
     >
       <Icon name={if saved.is_muted { icons.volume_x } else { icons.volume_2 }}/>
     </button>
-    <button class="icon ghost" aria-label="Pause" on.click={game.pause()}>
+    <button
+      class="icon ghost"
+      aria-label="Pause"
+      data-tip="Pause"
+      data-tip-keys="Esc"
+      on.click={game.pause()}
+    >
       <Icon name={icons.pause}/>
     </button>
   </header>
@@ -73,6 +82,7 @@ pub view Paused() {
   <dialog.Dialog aria-label="Paused" on.close={game.play()}>
     <h2>"The tapir holds its breath"</h2>
     <p>"Nothing grows until you come back."</p>
+    <div class="keys"><KeyList/></div>
     <div class="row">
       <button class="primary" autofocus on.click={game.play()}>"Keep dreaming"</button>
       <button on.click={game.start_over()}>"Back to bedtime"</button>

@@ -44,7 +44,7 @@ test "a late press doesn't skip the story, and the same dream can be tried again
 test "giving up from the pause puts everything back" {
   tab = start_on("pillow", "staircase")
   tab.press("space")
-  tab.press("p")
+  tab.press("escape")
   tab.click("Back to bedtime")
   expect tab.count(css(".thing")) == 9 and tab.count(css(".slurped")) == 0
   expect tab.is_visible("Start Monday night")

@@ -1,0 +1,38 @@
+// The keyboard, while a night is being played.
+import widgets/shortcuts { Command }
+import ./firefly
+import ./game
+import ./saved
+
+type Move = bite | left | right | up | down | pause | mute
+
+const listed: List<Command<Move>> = [
+  Command { id: :bite, label: "Bite", keys: "space" },
+  Command { id: :left, label: "Firefly left", keys: "left" },
+  Command { id: :right, label: "Firefly right", keys: "right" },
+  Command { id: :up, label: "Firefly up", keys: "up" },
+  Command { id: :down, label: "Firefly down", keys: "down" },
+  Command { id: :pause, label: "Pause", keys: "escape" },
+  Command { id: :mute, label: "Sound on or off", keys: "m" },
+]
+
+var listener = shortcuts.Listener()
+
+pub fn press(event: KeyEvent) {
+  if game.phase != :dreaming { return }
+
+  // A key that's held down mustn't go on biting, not even by pressing the Bite button.
+  if event.repeat and event.key is " " | "Enter" | "Escape" | "m" { return event.prevent_default() }
+  move = @listener.press(event, listed) else return
+  match move {
+    :bite => game.bite()
+    :left => firefly.hop(-1.0, 0.0)
+    :right => firefly.hop(1.0, 0.0)
+    :up => firefly.hop(0.0, -1.0)
+    :down => firefly.hop(0.0, 1.0)
+    :pause => game.pause()
+    :mute => saved.toggle_sound()
+  }
+}
+
+pub view KeyList() { <shortcuts.Sheet commands={listed}/> }

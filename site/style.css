@@ -37,4 +37,13 @@ main.beside { grid-template: var(--picture-height) / var(--picture-width) minmax
 .panel .lead { font: 1.15rem / 1.4 var(--font-heading); }
 .panel .row > button { min-height: 46px; padding-inline: 18px; font-size: 1rem; }
 
-dialog { background: #262058; color: var(--cream); border-color: #463d8c; }
+dialog {
+  --muted-foreground: var(--soft);
+  --border: #463d8c;
+  background: #262058;
+  color: var(--cream);
+}
+
+dialog h2 { font-family: var(--font-heading); font-size: 1.4rem; }
+dialog button { min-height: 42px; }
+dialog button:not(.primary) { background: #3d3585; }

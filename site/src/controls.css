@@ -11,7 +11,8 @@ header {
 header button { pointer-events: auto; flex: none; width: clamp(32px, 10vw, 40px); min-width: 0; height: 40px; color: var(--cream); font-size: 1.2rem; }
 h1 { margin: 0; font-size: clamp(0.85rem, 4vw, 1.35rem); white-space: nowrap; }
 [role="timer"] { color: var(--gold); font-variant-numeric: tabular-nums; }
-progress { display: block; width: clamp(6.5rem, 30vw, 14rem); height: 5px; margin-top: 4px; }
+progress { display: block; width: clamp(6.5rem, 30vw, 14rem); height: 5px; margin-top: 4px; background: #352d75; }
+progress::-webkit-progress-bar { background: #352d75; }
 
 .score { display: grid; margin: 0 0 0 auto; font-size: clamp(0.7rem, 3vw, 0.9rem); white-space: nowrap; line-height: 1.3; text-align: end; color: var(--soft); }
 .lost { color: var(--rose); }

@@ -29,40 +29,32 @@ pub fn Gulp.lump(self) -> F64? {
   1.3 - 1.4 * @progress(slurp_time / 2, gulp_time)
 }
 
-pub view Slurp(latest: Gulp, sky: Sky) {
-  live site = latest.site(sky)
-  live snap = latest.progress(0, slurp_time / 2)
-  live pull = latest.progress(0, slurp_time).powi(2)
+// The two halves of the bitten strand spring back to its ends.
+pub view Snap(latest: Gulp, sky: Sky) {
+  live gap = latest.progress(0, slurp_time / 2)
 
-  if @pull < 1.0 {
-    // The two halves of the strand spring back to its ends.
+  if @gap < 1.0 {
     <path
       d={sky.curve(latest.strand).svg()}
       pathLength="1"
-      stroke-dasharray="{(latest.share * (1.0 - @snap)).to_fixed(3)} {@snap.to_fixed(3)} 1"
+      stroke-dasharray="{(latest.share * (1.0 - @gap)).to_fixed(3)} {@gap.to_fixed(3)} 1"
       fill="none"
       stroke="#fff"
       stroke-width="5"
     />
-    <g
-      transform="translate({@site.svg()})"
-      opacity={1.0 - @snap}
-      stroke="#fff"
-      stroke-width="4"
-      stroke-linecap="round"
-    >
-      for ray in 0..8 {
-        <path d="M {22.0 + 36.0 * @snap} 0 h 12" transform="rotate({ray * 45})"/>
-      }
+    <g transform="translate({latest.site(sky).svg()})" opacity={1.0 - @gap} stroke="#fff" stroke-width="4" stroke-linecap="round">
+      for ray in 0..8 { <path d="M {22.0 + 36.0 * @gap} 0 h 12" transform="rotate({ray * 45})"/> }
     </g>
-    for thing in latest.meal {
-      at = sky.place(thing).toward(@site, @pull)
-      <g
-        class="slurped"
-        transform="translate({at.svg()}) rotate({@pull * 300.0}) scale({1.0 - 0.9 * @pull})"
-      >
-        <Bubble thing={thing}/>
-      </g>
-    }
+  }
+}
+
+pub view Slurp(latest: Gulp, sky: Sky) {
+  live pull = latest.progress(0, slurp_time).powi(2)
+
+  for thing in latest.meal if @pull < 1.0 {
+    at = sky.place(thing).toward(latest.site(sky), @pull)
+    <g class="slurped" transform="translate({at.svg()}) rotate({@pull * 300.0}) scale({1.0 - 0.9 * @pull})">
+      <Bubble thing={thing}/>
+    </g>
   }
 }

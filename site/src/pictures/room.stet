@@ -50,7 +50,7 @@ view Stars(stage: Stage) {
     n = F64(i)
     <circle
       cx={((n * n * 0.618).floor_mod(1.0) - 0.5) * stage.width}
-      cy={-140.0 - (n * 0.414).floor_mod(1.0) * (stage.height - 140.0)}
+      cy={-140.0 - (n * 0.414).floor_mod(1.0) * (stage.height - 140.0 - 60.0 / stage.scale)}
       r={0.9 + (n * 0.73).floor_mod(1.0) * 1.3}
       fill="#dcd8ff"
       opacity={0.2 + (n * 0.37).floor_mod(1.0) * 0.45}

@@ -7,7 +7,7 @@ import ../rules/week
 import ./bed { Bed }
 import ./curve { Point }
 import ./dream { Dream }
-import ./gulp { Gulp, Slurp }
+import ./gulp { Gulp, Slurp, Snap }
 import ./room { Room }
 import ./stage { Sky }
 import ./tapir { Nose, Snout, Tapir }
@@ -28,6 +28,7 @@ pub view Scene(tonight: Night, sky: Sky, latest: Gulp?, lure: Strand?) {
     belly={tonight.web.swallowed}
     is_content={tonight.is_over() or latest?.lump() is not none}
   />
+  if latest is some(bite) { <Snap latest={bite} sky={sky}/> }
   <Dream dream={tonight.web} sky={sky} touched={tonight.touched()} lure={lure}/>
   if latest is some(bite) { <Slurp latest={bite} sky={sky}/> }
   <Nose line={@line}/>

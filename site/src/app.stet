@@ -1,4 +1,5 @@
 // The page: the picture, with the controls round it at night and a panel beside it otherwise.
+import widgets/toasts
 import widgets/tooltips
 import ./bedtime { Bedtime }
 import ./controls { BottomBar, Paused, TopBar }
@@ -30,6 +31,7 @@ view Page() {
     }
 
     if game.phase == :paused { <Paused/> }
+    <toasts.ToastList/>
     <tooltips.Tooltips/>
   </main>
 }

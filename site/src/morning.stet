@@ -1,8 +1,10 @@
 // The panel in which Mio tells her dream.
+import icons { Icon }
 import ./game
 import ./pictures/figure { Bubble }
 import ./rules/story
 import ./rules/tally { Tally }
+import ./share
 import ./stars { StarRow }
 
 pub view Morning() {
@@ -51,6 +53,9 @@ view Verdict() {
       }
 
       <button on.click={game.start_over()}>"Dream it again"</button>
+      <button aria-label="Copy the story" data-tip="Copy the story" on.click={share.copy_story()}>
+        <Icon name={icons.share_2}/>
+      </button>
     </div>
   </footer>
 }

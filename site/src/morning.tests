@@ -49,3 +49,31 @@ test "giving up from the pause puts everything back" {
   expect tab.count(css(".thing")) == 9 and tab.count(css(".slurped")) == 0
   expect tab.is_visible("Start Monday night")
 }
+
+// Plays with Space alone, and bites any strand on a nightmare unless it shows a treat at stake.
+fn play_carefully(tab: BrowserTab) {
+  nightmares = Thing.all.filter(it => it.is_nightmare()).map(it => it.noun)
+  while tab.count(css(".morning")) == 0 {
+    if tab.count(css(".touched")) == 1 and tab.attribute(css("main"), "data-stakes") != "costly" {
+      ends = ["data-from", "data-to"].map(end => tab.attribute(css(".touched"), end) else "")
+      if ends.any(end => nightmares.has(end)) { tab.press("space") }
+    }
+
+    wait(500ms)
+  }
+}
+
+test "Monday can be won with one key, and its story shared" {
+  set_time_limit(4m)
+  tab = start_on("balloon", "storm")
+  play_carefully(tab)
+  expect tab.texts(css(".verdict span"))
+    == ["Nightmares: 6 eaten, 0 left", "Treats: 8 kept, 0 lost"]
+  expect tab.is_visible(role(:img, "5 of 5 stars")) and tab.count(css(".frown")) == 0
+  expect tab.is_visible("It was the best dream I ever had. Can I go back to sleep?")
+
+  tab.click("Copy the story")
+  copied = tab.copied() else panic("nothing was copied")
+  expect tab.texts(css("article h1, article li, .ending")).all(part => copied.contains(part))
+  expect copied.ends_with("/?night=monday&dream=2")
+}

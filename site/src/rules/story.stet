@@ -89,3 +89,8 @@ pub fn ending(lines: [Line]) -> Str {
     else => "I am never going to sleep again."
   }
 }
+
+pub fn in_full(lines: [Line]) -> Text {
+  told = List.filled_by(lines.size, at => sentence(lines, at))
+  "{title(lines)}\n\n{(told + ["{ending(lines)}"]).join(" ")}"
+}

@@ -51,7 +51,7 @@ test "the whole text of a story names exactly the survivors" (steps: List<(u8, T
   }
 
   lines = retell(dream)
-  text = "pillow {title(lines)} {sentences(lines).join(" ")} {ending(lines)}"
+  text = "pillow {in_full(lines)}"
   expect named_in(text) == Thing.all.filter(thing => dream.things.has(thing))
   expect lines.size == dream.things.size - 1
 }

@@ -112,3 +112,10 @@ test "going to another tab pauses the night" {
   tab.show()
   expect tab.is_visible("Keep dreaming") and tab.texts(css("[role=timer]")) == ["12:00"]
 }
+
+test "no run of random clicks and keys breaks the page" {
+  set_time_limit(4m)
+  tab = start_on("pillow", "kite")
+  tab.run_random_steps(60)
+  expect tab.count(css(".picture")) == 1
+}

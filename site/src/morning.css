@@ -1,5 +1,5 @@
 .morning { --edge: clamp(20px, 2.6vw, 34px); padding: 0; gap: 0; background: #fff6e6; color: #3d2c4d; }
-article { margin-block: auto; padding: var(--edge) var(--edge) 14px; font-family: var(--font-heading); }
+.morning > article { margin-block: auto; padding: var(--edge) var(--edge) 14px; font-family: var(--font-heading); }
 .eyebrow { margin: 0 0 4px; font-style: italic; color: #85607a; }
 .morning h1 { margin: 0 0 14px; font-size: 1.8rem; }
 

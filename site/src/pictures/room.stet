@@ -62,7 +62,7 @@ view Casement(dawn: F64) {
   <g transform="translate(440 -205)">
     <path d="M -62 80 V -25 a 62 62 0 0 1 124 0 V 80 Z" fill="#141a4a"/>
     <path d="M 24 -52 a 22 22 0 1 0 16 34 a 19 19 0 0 1 -16 -34" fill="#fff3c9"/>
-    <g class="daylight" opacity={dawn}>
+    <g class="daylight" opacity={dawn.floor()}>
       <path d="M -62 80 V -25 a 62 62 0 0 1 124 0 V 80 Z" fill="#ffedbd"/>
       <circle cx="-20" cy="40" r="26" fill="#ffb347"/>
     </g>

@@ -31,7 +31,7 @@ pub view Scene(tonight: Night, sky: Sky, latest: Gulp?, lure: Strand?) {
   if latest is some(bite) { <Snap latest={bite} sky={sky}/> }
   <Dream dream={tonight.web} sky={sky} touched={tonight.touched()} lure={lure}/>
   if latest is some(bite) { <Slurp latest={bite} sky={sky}/> }
-  <Nose line={@line}/>
+  <Nose line={@line} size={if tonight.is_over() { 0.62 } else { 1.0 }}/>
 }
 
 // The sky pales through the last hour, as a warning, but stays dark enough to see faint strands.

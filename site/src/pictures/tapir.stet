@@ -12,9 +12,9 @@ const snout_root = Point { x: -124.0, y: -176.0 }
 // When it isn't stretched, the snout droops like any other tapir's.
 pub const resting_line = Curve {
   start: snout_root,
-  start_handle: point(-106.0, -196.0),
-  end_handle: point(-84.0, -190.0),
-  end: point(-85.0, -160.0),
+  start_handle: point(-108.0, -192.0),
+  end_handle: point(-88.0, -186.0),
+  end: point(-86.0, -158.0),
 }
 
 pub view Tapir(belly: [Thing], is_content: Bool) {
@@ -138,10 +138,10 @@ fn thickness(share: F64, lump: F64?) -> F64 {
   tapered + 13.0 * (nearness * pi / 2.0).sin().powi(2)
 }
 
-pub view Nose(line: Curve) {
+pub view Nose(line: Curve, size: F64) {
   <g
     class="nose"
-    transform="translate({line.end.svg()}) rotate({line.direction(1.0).degrees().to_fixed(0)})"
+    transform="translate({line.end.svg()}) rotate({line.direction(1.0).degrees().to_fixed(0)}) scale({size})"
   >
     <ellipse rx="13" ry="16" fill="#f7a6c4" stroke={hide} stroke-width="4"/>
     <path d="M -1 -5.5 h 3 M -1 5.5 h 3" stroke="#7c3558" stroke-width="5" stroke-linecap="round"/>

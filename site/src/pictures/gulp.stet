@@ -42,8 +42,16 @@ pub view Snap(latest: Gulp, sky: Sky) {
       stroke="#fff"
       stroke-width="5"
     />
-    <g transform="translate({latest.site(sky).svg()})" opacity={1.0 - @gap} stroke="#fff" stroke-width="4" stroke-linecap="round">
-      for ray in 0..8 { <path d="M {22.0 + 36.0 * @gap} 0 h 12" transform="rotate({ray * 45})"/> }
+    <g
+      transform="translate({latest.site(sky).svg()})"
+      opacity={1.0 - @gap}
+      stroke="#fff"
+      stroke-width="4"
+      stroke-linecap="round"
+    >
+      for ray in 0..8 {
+        <path d="M {22.0 + 36.0 * @gap} 0 h 12" transform="rotate({ray * 45})"/>
+      }
     </g>
   }
 }
@@ -53,7 +61,10 @@ pub view Slurp(latest: Gulp, sky: Sky) {
 
   for thing in latest.meal if @pull < 1.0 {
     at = sky.place(thing).toward(latest.site(sky), @pull)
-    <g class="slurped" transform="translate({at.svg()}) rotate({@pull * 300.0}) scale({1.0 - 0.9 * @pull})">
+    <g
+      class="slurped"
+      transform="translate({at.svg()}) rotate({@pull * 300.0}) scale({1.0 - 0.9 * @pull})"
+    >
       <Bubble thing={thing}/>
     </g>
   }

@@ -19,12 +19,18 @@ pub type Web {
 }
   // The dream is exactly the things that have a path to the pillow.
   claim every thing: Thing { @things.has(thing) == has_path(@strands, thing) }
+  // No strand is there twice, so a bite can't cut two at once.
+  claim every strand: Strand { @copies(strand) <= 1 }
   // No strand hangs from something that's gone, and nothing comes back from the tapir's belly.
   claim every strand in @strands { @things.has(strand.from) and @things.has(strand.to) }
   claim every wisp in @wisps {
     @things.has(wisp.strand.from) and not @swallowed.has(wisp.strand.to)
   }
   claim every thing in @swallowed { not @things.has(thing) }
+
+spec fn Web.copies(self, strand: Strand) -> Int {
+  @strands.count(it => it == strand) + @wisps.count(it => it.strand == strand)
+}
 
 pub fn Web.new() -> Web {
   proof paths.pillow_has_path([])
@@ -74,11 +80,25 @@ pub fn Web.grow(edit self, elapsed: u16) {
 
   ripe = @wisps.filter(wisp => wisp.age + elapsed >= faint_time)
   @wisps = @wisps.filter_map(wisp => wisp.older_by(elapsed))
+  prove every strand: Strand { @copies(strand) + ripe.count(it => it.strand == strand) <= 1 } by {
+    ripens_or_ages(old @wisps, elapsed, strand)
+  }
+
   for at, wisp in ripe {
     invariant @strands == old @strands + ripe[..at].map(it => it.strand)
+    invariant every strand: Strand {
+      @copies(strand) + ripe[at..].count(it => it.strand == strand) <= 1
+    }
 
     @hold(wisp.strand)
   }
+}
+
+// Each wisp either ripens or gets older, and none does both.
+proof fn ripens_or_ages(wisps: [Wisp], elapsed: u16, strand: Strand) {
+  claim wisps.count(it => it.strand == strand)
+    == wisps.filter(wisp => wisp.age + elapsed >= faint_time).count(it => it.strand == strand)
+      + wisps.filter_map(wisp => wisp.older_by(elapsed)).count(it => it.strand == strand)
 }
 
 fn Wisp.older_by(self, elapsed: u16) -> Wisp? {
@@ -88,6 +108,7 @@ fn Wisp.older_by(self, elapsed: u16) -> Wisp? {
 
 fn Web.hold(edit self, strand: Strand) {
   proved require @things.has(strand.from) and not @swallowed.has(strand.to)
+  proved require @copies(strand) == 0
   claim @strands == old @strands + [strand]
   claim @wisps == old @wisps and @swallowed == old @swallowed
   claim every thing in old @things { @things.has(thing) }

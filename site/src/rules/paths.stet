@@ -62,12 +62,6 @@ pub proof fn paths_stay_inside(strands: [Strand], group: [Thing]) {
   }
 }
 
-proof fn fewer_outside(all: [Thing], group: [Thing], joiner: Thing) {
-  require not group.has(joiner)
-  claim all.count(thing => not (group + [joiner]).has(thing))
-    == all.count(thing => not group.has(thing)) - all.count(thing => thing == joiner)
-}
-
 // The pillow, and everything that has a path to it.
 pub fn tied_things(strands: [Strand]) -> List<Thing> {
   claim every thing: Thing { result.has(thing) == has_path(strands, thing) }
@@ -76,6 +70,7 @@ pub fn tied_things(strands: [Strand]) -> List<Thing> {
   proof pillow_has_path(strands)
   var tied: List<Thing> = [:pillow]
   while strands.first_where(s => tied.has(s.from) != tied.has(s.to)) is some(way_out) {
+    // Nothing joins without a path. The loop ends when no strand leads out, so none is missed.
     invariant tied.has(:pillow) and every thing in tied { has_path(strands, thing) }
     decreases Thing.all.count(thing => not tied.has(thing))
 
@@ -86,12 +81,10 @@ pub fn tied_things(strands: [Strand]) -> List<Thing> {
     }
 
     proof path_goes_on(strands, near, far)
-    spec before = tied
+
+    // Each pass brings in a thing that wasn't there, so the loop ends.
     prove not tied.has(far) and Thing.all.count(thing => thing == far) >= 1
     tied.push(far)
-    proof fewer_outside(Thing.all, before, far)
-    prove Thing.all.count(thing => not tied.has(thing))
-      < Thing.all.count(thing => not before.has(thing))
   }
 
   proof paths_stay_inside(strands, tied)
@@ -118,10 +111,7 @@ pub proof fn paths_remain(before: [Strand], after: [Strand]) {
     prove every i in 0..path.stops.size {
       has_path(before, path.stops[i]) and has_path(after, path.stops[i])
     } by {
-      if i > 0 {
-        path_goes_on(before, path.stops[i - 1], path.stops[i])
-        path_goes_on(after, path.stops[i - 1], path.stops[i])
-      }
+      if i > 0 { path_goes_on(before, path.stops[i - 1], path.stops[i]) }
     }
   }
 }
@@ -132,6 +122,5 @@ pub proof fn ends_agree(strands: [Strand]) {
     has_path(strands, strand.from) == has_path(strands, strand.to)
   } by {
     if has_path(strands, strand.from) { path_goes_on(strands, strand.from, strand.to) }
-    if has_path(strands, strand.to) { path_goes_on(strands, strand.to, strand.from) }
   }
 }

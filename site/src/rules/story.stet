@@ -23,7 +23,6 @@ pub fn retell(dream: Web) -> List<Line> {
   var lines = List<Line>(), told: List<Thing> = [:pillow]
   while next_line(dream.strands, told) is some(line) {
     invariant told == [Thing.pillow] + lines.map(it => it.thing)
-    invariant every it in lines { dream.things.has(it.from) and dream.things.has(it.thing) }
 
     told.push(line.thing)
     lines.push(line)

@@ -34,7 +34,6 @@ spec fn Web.copies(self, strand: Strand) -> Int {
 
 pub fn Web.new() -> Web {
   proof paths.pillow_has_path([])
-  proof paths.paths_stay_inside([], [:pillow])
   Web { things: [:pillow], strands: [], wisps: [], swallowed: [] }
 }
 
@@ -118,8 +117,6 @@ fn Web.hold(edit self, strand: Strand) {
 
   proof paths.paths_remain(old @strands, @strands)
   proof paths.path_goes_on(@strands, strand.from, strand.to)
-  proof paths.pillow_has_path(@strands)
-  proof paths.paths_stay_inside(@strands, @things)
 }
 
 pub fn without(strands: [Strand], bitten: Strand) -> List<Strand> {

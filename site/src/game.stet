@@ -56,15 +56,16 @@ fn prepare(day: Day) {
 // Starts the night, or goes on with it after a pause.
 pub fn play() {
   @phase = :dreaming
-  settle_in()
+  settle_in(350ms)
   sound.begin()
 }
 
-// Presses are ignored while this runs, or a double click on the button that starts play would bite.
-action settle_in() {
+// Presses are ignored for a moment after the screen changes. Otherwise a double click on Start
+// would bite, and a late click on Bite would land on a button that skips the story.
+pub action settle_in(time: Duration) {
   restart if running
 
-  await sleep(350ms)
+  await sleep(time)
 }
 
 pub fn pause() {
@@ -118,6 +119,7 @@ fn dream_on(elapsed: u16) {
 
 fn wake() {
   @phase = :morning
+  settle_in(900ms)
   sound.dawn()
   saved.record(@tonight.day, Tally.of(@tonight.web).stars())
   @latest_gulp = none

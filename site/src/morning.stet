@@ -45,7 +45,7 @@ view Verdict() {
         <span>"Treats: {@counts.treats_left} kept, {@counts.treats_eaten} lost"</span>
       </p>
     </div>
-    <div class="row">
+    <fieldset class="row" disabled={game.settle_in.running}>
       if @day.next() is some(tomorrow) {
         <button class="primary" on.click={game.tuck_in(tomorrow)}>"On to {tomorrow.title}"</button>
       } else {
@@ -56,6 +56,6 @@ view Verdict() {
       <button aria-label="Copy the story" data-tip="Copy the story" on.click={share.copy_story()}>
         <Icon name={icons.share_2}/>
       </button>
-    </div>
+    </fieldset>
   </footer>
 }

@@ -1,4 +1,4 @@
-import test_tabs { BrowserTab, css, role, wait }
+import test_tabs { BrowserTab, becomes_true, css, role, wait }
 import ./helpers { drawn, start_on }
 import ./rules/things { Thing }
 
@@ -29,7 +29,9 @@ test "a late press doesn't skip the story, and the same dream can be tried again
   tab = start_on("balloon", "storm")
   opening = drawn(tab, "thing")
   tab.press("space")
-  wait(73s)
+  expect becomes_true(73s, () => tab.count(css(".morning")) == 1)
+  expect tab.is_disabled("On to Tuesday") and tab.is_disabled("Dream it again")
+  wait(1s)
   tab.press("space")
   tab.press("enter")
   expect tab.texts(css(".verdict span"))
@@ -67,6 +69,7 @@ test "Monday can be won with one key, and its story shared" {
   set_time_limit(4m)
   tab = start_on("balloon", "storm")
   play_carefully(tab)
+  wait(1s)
   expect tab.texts(css(".verdict span"))
     == ["Nightmares: 6 eaten, 0 left", "Treats: 8 kept, 0 lost"]
   expect tab.is_visible(role(:img, "5 of 5 stars")) and tab.count(css(".frown")) == 0

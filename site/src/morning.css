@@ -13,7 +13,7 @@ footer { display: grid; gap: 12px; padding: 14px var(--edge) 18px; background: #
 :global(.beside) footer { position: sticky; bottom: 0; }
 button:not(.primary) { background: #fffaf0; color: #3d2c4d; }
 .morning .row > button { padding-inline: 14px; }
-fieldset { display: flex; margin: 0; padding: 0; border: 0; }
+fieldset { display: flex; gap: 8px; margin: 0; padding: 0; border: 0; }
 .verdict { display: flex; flex-wrap: wrap; align-items: center; gap: 4px 16px; }
 .verdict p { display: grid; margin: 0; font-size: 0.88rem; line-height: 1.35; }
 

@@ -18,6 +18,9 @@ test "the story names all that's still over the bed, and nothing that was swallo
   // Seven of Monday's fourteen things were swallowed, and all five latecomers have arrived.
   expect drawn(tab, "eaten").size == 7 and drawn(tab, "thing").size == 7
   expect named_in_story(tab) == drawn(tab, "thing") and tab.count(css("article li")) == 7
+  for noun in drawn(tab, "eaten") { expect tab.count(css("article [data-figure='{noun}']")) == 0 }
+  for noun in drawn(tab, "thing") { expect tab.count(css("article [data-figure='{noun}']")) == 1 }
+  expect tab.count(css(".awake")) == 1
   expect not drawn(tab, "eaten").any(noun => named_in_story(tab).has(noun))
   expect tab.texts(css(".verdict span"))
     == ["Nightmares: 3 eaten, 3 left", "Treats: 4 kept, 4 lost"]

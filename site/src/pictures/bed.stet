@@ -33,7 +33,9 @@ pub view Bed(is_awake: Bool, is_uneasy: Bool) {
     />
     <circle cx="29" cy="-167" r="8" fill="#d99a73"/>
     <circle cx="137" cy="-165" r="8" fill="#d99a73"/>
-    <g transform="translate(83 -176)"><Head is_awake={true} is_uneasy={is_uneasy}/></g>
+    <g class="awake" transform="translate(83 -176)">
+      <Head is_awake={true} is_uneasy={is_uneasy}/>
+    </g>
   } else {
     <g transform="translate(33 -131) rotate(-38)"><Head is_awake={false} is_uneasy={is_uneasy}/></g>
   }

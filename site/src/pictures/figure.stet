@@ -6,7 +6,7 @@ import ./nightmares
 import ./treats
 
 pub view Figure(thing: Thing) {
-  <g stroke-linecap="round" stroke-linejoin="round">
+  <g data-figure={thing.noun} stroke-linecap="round" stroke-linejoin="round">
     match thing {
       :pillow => {}
       :cake => <treats.Cake/>

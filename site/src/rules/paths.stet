@@ -62,6 +62,13 @@ pub proof fn paths_stay_inside(strands: [Strand], group: [Thing]) {
   }
 }
 
+// When a thing joins a group, that leaves fewer outside it.
+proof fn fewer_outside(all: [Thing], group: [Thing], joiner: Thing) {
+  require not group.has(joiner)
+  claim all.count(thing => not (group + [joiner]).has(thing))
+    == all.count(thing => not group.has(thing)) - all.count(thing => thing == joiner)
+}
+
 // The pillow, and everything that has a path to it.
 pub fn tied_things(strands: [Strand]) -> List<Thing> {
   claim every thing: Thing { result.has(thing) == has_path(strands, thing) }
@@ -84,7 +91,13 @@ pub fn tied_things(strands: [Strand]) -> List<Thing> {
 
     // Each pass brings in a thing that wasn't there, so the loop ends.
     prove not tied.has(far) and Thing.all.count(thing => thing == far) >= 1
+    spec before = tied
     tied.push(far)
+
+    // The prover can do without these two steps, but only by a long search.
+    proof fewer_outside(Thing.all, before, far)
+    prove Thing.all.count(thing => not tied.has(thing))
+      < Thing.all.count(thing => not before.has(thing))
   }
 
   proof paths_stay_inside(strands, tied)

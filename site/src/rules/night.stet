@@ -49,6 +49,9 @@ pub fn Night.is_over(self) -> Bool { @time >= night_length }
 
 // The strand that a press would bite.
 pub fn Night.touched(self) -> Strand? {
+  claim if result is some(strand) { @snout is :sniffing(leg, _) and leg.strand == strand }
+  claim (result is not none) == (@snout is :sniffing(..) and @time < night_length)
+
   if @snout is :sniffing(leg, _) and not @is_over() { leg.strand } else { none }
 }
 

@@ -4,7 +4,7 @@ import ./paths { Strand }
 import ./snout { Leg, Trail }
 import ./things { Thing }
 import ./weaver { Weaver }
-import ./web { Web }
+import ./web { Web, Wisp }
 import ./week { Day, night_length }
 
 // The tapir can't bite with its mouth full.
@@ -27,8 +27,47 @@ pub type Night {
 }
   // The snout only ever touches a strand that holds.
   claim if @snout is :sniffing(leg, _) { @web.strands.has(leg.strand) }
+  // A new strand is faint for three seconds by the night's own clock. A bite takes no time, and
+  // has its own claim about faint strands.
+  claim every pub method except [bite] {
+    nothing_holds_early(old self, self) and nothing_holds_late(old self, self)
+  }
+
+// The time on the night's clock at which a faint strand is to hold. The three seconds are written
+// out, so that a slip in faint_time can't change the rule along with the code.
+spec fn Night.due_time(self, wisp: Wisp) -> Int { @time - wisp.age + 3000 }
+
+// A strand holds only once its time has come. That time is set when it sprouts, and never moves.
+spec fn nothing_holds_early(before: Night, after: Night) -> Bool {
+  (every strand in after.web.strands {
+    before.web.strands.has(strand)
+      or any was in before.web.wisps { was.strand == strand and before.due_time(was) <= after.time }
+  })
+    and every wisp in after.web.wisps {
+      after.due_time(wisp) == after.time + 3000 or any was in before.web.wisps {
+        was.strand == wisp.strand and before.due_time(was) == after.due_time(wisp)
+      }
+    }
+}
+
+// A faint strand holds as soon as its time has come, and until then it stays, with the same time.
+spec fn nothing_holds_late(before: Night, after: Night) -> Bool {
+  every was in before.web.wisps {
+    if before.due_time(was) <= after.time {
+      after.web.strands.has(was.strand)
+    } else {
+      any wisp in after.web.wisps {
+        wisp.strand == was.strand and after.due_time(wisp) == before.due_time(was)
+      }
+    }
+  }
+}
 
 pub fn Night.new(day: Day, seed: Int) -> Night {
+  // It's midnight, nothing has been eaten, and all the strands already hold.
+  claim result.day == day and result.time == 0
+  claim result.web.wisps.is_empty() and result.web.swallowed.is_empty()
+
   var weaver = Weaver(day, seed)
   dream = weaver.opening_web()
   var night = Night {
@@ -63,6 +102,17 @@ pub fn Night.bite(edit self) -> List<Thing>? {
     (old @web).strands.has(bitten) and web.is_bite(old @web, bitten, meal, @web)
   }
 
+  // It takes no time, and a faint strand goes on as it was unless one of its ends is swallowed.
+  claim @time == old @time
+  claim if result is some(meal) {
+    every wisp: Wisp {
+      @web.wisps.has(wisp)
+        == ((old @web).wisps.has(wisp)
+          and not meal.has(wisp.strand.from)
+          and not meal.has(wisp.strand.to))
+    }
+  }
+
   // However fast the presses come, the next one finds the tapir chewing.
   claim @touched() is none
 
@@ -73,6 +123,9 @@ pub fn Night.bite(edit self) -> List<Thing>? {
 }
 
 pub fn Night.advance(edit self, elapsed: u16, lure: Strand?) {
+  // The clock keeps time until six.
+  claim if old @time < 72_000 { @time == old @time + elapsed } else { identical(self, old self) }
+
   // No strand holds unless it has already been faint for its full time.
   claim every strand in @web.strands {
     (old @web).strands.has(strand) or any wisp in (old @web).wisps {

@@ -51,3 +51,18 @@ test "whenever the presses come, the snout stays with what's left" (
     expect (night.snout is :idle) == night.web.strands.is_empty() or night.snout is :chewing(..)
   }
 }
+
+test "each new strand holds in the first frame that's three seconds after it sprouted" {
+  var night = Night(each(Day.monday, Day.sunday), 1)
+  frame: u16 = each(16, 33, 100)
+  var sprouted = Map<Strand, Int>()
+  while night.time < 20_000 {
+    night.advance(frame, none)
+    for wisp in night.web.wisps { _ = sprouted.get_or_insert(wisp.strand, night.time) }
+    for strand, time in sprouted {
+      expect night.web.strands.has(strand) == (night.time >= time + 3000)
+    }
+  }
+
+  expect sprouted.count((strand, _) => night.web.strands.has(strand)) >= 4
+}

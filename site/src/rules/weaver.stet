@@ -47,6 +47,8 @@ pub fn Weaver.perch(self, thing: Thing) -> Perch {
 // The web as it is at midnight. Its pleasant part gets a couple of links first, so that even
 // Monday's has some rings in it.
 pub fn Weaver.opening_web(edit self) -> Web {
+  claim result.wisps.is_empty() and result.swallowed.is_empty()
+
   var dream = Web()
   for _ in 0..@day.opening { settle(edit dream, @bud(dream)) }
   gentle = dream.things.filter(thing => not thing.is_nightmare())

@@ -75,6 +75,11 @@ pub fn Web.grow(edit self, elapsed: u16) {
   }
 
   // Time takes nothing away.
+  claim every was in old @wisps {
+    was.age + elapsed >= faint_time
+      or any wisp in @wisps { wisp.strand == was.strand and wisp.age == was.age + elapsed }
+  }
+
   claim @swallowed == old @swallowed and every thing in old @things { @things.has(thing) }
 
   ripe = @wisps.filter(wisp => wisp.age + elapsed >= faint_time)

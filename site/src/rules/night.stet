@@ -32,6 +32,14 @@ pub type Night {
   claim every pub method except [bite] {
     nothing_holds_early(old self, self) and nothing_holds_late(old self, self)
   }
+  // Without a bite, nothing is cut and nothing is swallowed.
+  claim every pub method except [bite] { nothing_is_lost(old @web, @web) }
+
+spec fn nothing_is_lost(before: Web, after: Web) -> Bool {
+  after.swallowed == before.swallowed
+    and (every strand in before.strands { after.strands.has(strand) })
+    and every thing in before.things { after.things.has(thing) }
+}
 
 // The time on the night's clock at which a faint strand is to hold. The three seconds are written
 // out, so that a slip in faint_time can't change the rule along with the code.
@@ -125,23 +133,6 @@ pub fn Night.bite(edit self) -> List<Thing>? {
 pub fn Night.advance(edit self, elapsed: u16, lure: Strand?) {
   // The clock keeps time until six.
   claim if old @time < 72_000 { @time == old @time + elapsed } else { identical(self, old self) }
-
-  // No strand holds unless it has already been faint for its full time.
-  claim every strand in @web.strands {
-    (old @web).strands.has(strand) or any wisp in (old @web).wisps {
-      wisp.strand == strand and wisp.age + elapsed >= web.faint_time
-    }
-  }
-
-  claim every wisp in @web.wisps {
-    wisp.age == 0
-      or any was in (old @web).wisps { was.strand == wisp.strand and wisp.age <= was.age + elapsed }
-  }
-
-  // Without a bite, nothing is cut and nothing is swallowed.
-  claim every strand in (old @web).strands { @web.strands.has(strand) }
-  claim @web.swallowed == (old @web).swallowed
-  claim if old @is_over() { identical(self, old self) }
 
   if @is_over() { return }
   @time += elapsed

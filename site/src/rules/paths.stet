@@ -10,6 +10,8 @@ pub fn Strand.joins(self, one: Thing, other: Thing) -> Bool {
   (@from == one and @to == other) or (@from == other and @to == one)
 }
 
+pub spec fn Strand.reversed(self) -> Strand { Strand { from: @to, to: @from } }
+
 // A path is the things that it stops at, however many there are.
 spec data Path { stops: List<Thing> }
 

@@ -21,6 +21,13 @@ pub type Web {
   claim every thing: Thing { @things.has(thing) == has_path(@strands, thing) }
   // No strand is there twice, so a bite can't cut two at once.
   claim every strand: Strand { @copies(strand) <= 1 }
+  // Nor does one lie over another that grew the opposite way, or go from a thing to itself. So what
+  // looks like one thread is one thread.
+  claim every strand: Strand { @copies(strand) == 0 or @copies(strand.reversed()) == 0 }
+  // Nothing is in the dream or the belly twice, where it would be counted twice.
+  claim every thing: Thing {
+    @things.count(it => it == thing) + @swallowed.count(it => it == thing) <= 1
+  }
   // No strand hangs from something that's gone, and nothing comes back from the tapir's belly.
   claim every strand in @strands { @things.has(strand.from) and @things.has(strand.to) }
   claim every wisp in @wisps {
@@ -84,14 +91,16 @@ pub fn Web.grow(edit self, elapsed: u16) {
 
   ripe = @wisps.filter(wisp => wisp.age + elapsed >= faint_time)
   @wisps = @wisps.filter_map(wisp => wisp.older_by(elapsed))
-  prove every strand: Strand { @copies(strand) + ripe.count(it => it.strand == strand) <= 1 } by {
+  prove every strand: Strand {
+    @copies(strand) + ripe.count(it => it.strand == strand) <= (old self).copies(strand)
+  } by {
     ripens_or_ages(old @wisps, elapsed, strand)
   }
 
   for at, wisp in ripe {
     invariant @strands == old @strands + ripe[..at].map(it => it.strand)
     invariant every strand: Strand {
-      @copies(strand) + ripe[at..].count(it => it.strand == strand) <= 1
+      @copies(strand) + ripe[at..].count(it => it.strand == strand) <= (old self).copies(strand)
     }
 
     @hold(wisp.strand)
@@ -112,7 +121,8 @@ fn Wisp.older_by(self, elapsed: u16) -> Wisp? {
 
 fn Web.hold(edit self, strand: Strand) {
   proved require @things.has(strand.from) and not @swallowed.has(strand.to)
-  proved require @copies(strand) == 0
+  proved require @copies(strand) == 0 and @copies(strand.reversed()) == 0
+  proved require strand.from != strand.to
   claim @strands == old @strands + [strand]
   claim @wisps == old @wisps and @swallowed == old @swallowed
   claim every thing in old @things { @things.has(thing) }
@@ -136,6 +146,10 @@ pub fn without(strands: [Strand], bitten: Strand) -> List<Strand> {
 pub fn Web.hanging_by(self, strand: Strand) -> List<Thing> {
   claim every thing: Thing {
     result.has(thing) == (@things.has(thing) and not has_path(without(@strands, strand), thing))
+  }
+
+  claim every thing: Thing {
+    result.count(it => it == thing) <= @things.count(it => it == thing)
   }
 
   tied = paths.tied_things(without(@strands, strand))

@@ -34,6 +34,14 @@ test "a bud fades if what it was growing from is swallowed" {
   expect dream.can_sprout(strand(:pillow, :cake)) and not dream.can_sprout(strand(:pillow, :wolf))
 }
 
+test "two things get one strand at most, whichever way it grows, and even while it's faint" {
+  var dream = web_of([(:pillow, :cake), (:pillow, :wolf)])
+  expect dream.can_sprout(strand(:wolf, :cake)) and not dream.can_sprout(strand(:cake, :cake))
+  dream.sprout(strand(:cake, :wolf))
+  dream.grow(each(0, 3000))
+  expect not dream.can_sprout(strand(:cake, :wolf)) and not dream.can_sprout(strand(:wolf, :cake))
+}
+
 // With only a few things to choose from, random strands often make rings.
 const few: List<Thing> = [:pillow, :cake, :kite, :wolf, :bat, :whale]
 

@@ -137,8 +137,6 @@ pub fn Night.advance(edit self, elapsed: u16, lure: Strand?) {
   if @is_over() { return }
   @time += elapsed
   @web.grow(elapsed)
-
-  // allow(slow-guard): a web has only a few dozen strands to look through.
   if @weaver.propose(@web, @time) is some(strand) { @web.sprout(strand) }
   @wander(elapsed, lure)
 }

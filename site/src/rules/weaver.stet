@@ -58,13 +58,16 @@ pub fn Weaver.opening_web(edit self) -> Web {
 }
 
 fn settle(edit dream: Web, proposal: Strand?) {
-  // allow(slow-guard): a web has only a few dozen strands to look through.
+  proved require if proposal is some(strand) { dream.can_sprout(strand) }
+
   if proposal is some(strand) { dream.sprout(strand) }
   dream.grow(web.faint_time)
 }
 
 // The strand to sprout at this time of night, if one is due.
 pub fn Weaver.propose(edit self, dream: Web, time: Int) -> Strand? {
+  claim if result is some(strand) { dream.can_sprout(strand) }
+
   if @next_bud_time <= time < last_bud_time and @bud(dream) is some(strand) {
     @next_bud_time += last_bud_time / (@cast.size - @day.opening + 1)
     return strand
@@ -81,6 +84,8 @@ pub fn Weaver.propose(edit self, dream: Web, time: Int) -> Strand? {
 
 // A strand to the next thing in the cast that there's room for, which is given its perch.
 fn Weaver.bud(edit self, dream: Web) -> Strand? {
+  claim if result is some(strand) { dream.can_sprout(strand) }
+
   known = dream.things + dream.buds() + dream.swallowed
   next = try @cast.first_where(it => not known.has(it) and not @spots(dream, it).is_empty())
   spots = @spots(dream, next)
@@ -92,6 +97,8 @@ fn Weaver.bud(edit self, dream: Web) -> Strand? {
 
 // The free perches where a thing could bud, each with what it would grow from.
 fn Weaver.spots(self, dream: Web, bud: Thing) -> List<(Thing, Perch)> {
+  claim every spot in result { dream.things.has(spot.0) }
+
   taken = (dream.things + dream.buds()).map(thing => @perch(thing))
   var spots = List<(Thing, Perch)>()
   for perch in perches.all {
@@ -119,6 +126,8 @@ fn Weaver.tie_weight(self, from: Thing, bud: Thing) -> F64 {
 
 // A new link between two of these things that are neighbors.
 fn Weaver.link(edit self, dream: Web, among: [Thing]) -> Strand? {
+  claim if result is some(strand) { dream.can_sprout(strand) }
+
   links = among
     .flat_map(from => among.map(to => Strand { from, to }))
     .filter(it => dream.can_sprout(it) and @perch(it.from).is_beside(@perch(it.to)))

@@ -62,7 +62,7 @@ pub fn Web.can_sprout(self, strand: Strand) -> Bool {
 }
 
 pub fn Web.sprout(edit self, strand: Strand) {
-  require @can_sprout(strand)
+  proved require @can_sprout(strand)
   claim @wisps == old @wisps + [Wisp { strand, age: 0 }]
   claim @strands == old @strands and @things == old @things and @swallowed == old @swallowed
 

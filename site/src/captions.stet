@@ -28,6 +28,11 @@ fn listed(some_things: [Thing]) -> Text {
 pub type Stakes = nothing | tasty | costly
 
 pub fn stakes(mouthful: [Thing]) -> Stakes {
+  claim (result == :nothing) == mouthful.is_empty()
+
+  // A player who bites only on green or white never loses a treat.
+  claim (result == :costly) == any thing in mouthful { thing.mood != :frightening }
+
   if mouthful.is_empty() { return :nothing }
   if mouthful.all(thing => thing.is_nightmare()) { :tasty } else { :costly }
 }

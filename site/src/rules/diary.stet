@@ -10,10 +10,20 @@ Entry is Json
 pub Diary is Json
 
 pub fn Diary.best(self, day: Day) -> Stars? {
+  claim (result is none) == every entry in @entries { entry.day != day }
+  claim if result is some(best) {
+    @entries.has(Entry { day, stars: best })
+      and every entry in @entries { entry.day != day or entry.stars <= best }
+  }
+
   @entries.filter(entry => entry.day == day).map(entry => entry.stars).max()
 }
 
 pub fn Diary.record(edit self, day: Day, stars: Stars) {
+  // The better result is kept, and the other nights are left alone.
+  claim @best(day) == max(old @best(day) else 0, stars)
+  claim every other: Day { other == day or @best(other) == (old self).best(other) }
+
   if @best(day) is some(best) and best >= stars { return }
   @entries.retain(entry => entry.day != day)
   @entries.push(Entry { day, stars })
@@ -27,4 +37,13 @@ test "a worse night never replaces a better one" (nights: List<Entry>, day: Day)
   for night in nights { diary.record(night.day, night.stars) }
   expect diary.best(day) == nights.filter(it => it.day == day).map(it => it.stars).max()
   expect diary.entries.size <= 7
+}
+
+test "the next night is the first that's unplayed, and Monday after a whole week" {
+  var diary = Diary {}
+  diary.record(:monday, 0)
+  diary.record(:wednesday, 5)
+  expect diary.next_day() == :tuesday
+  for day in Day.all { diary.record(day, 1) }
+  expect diary.next_day() == :monday
 }

@@ -64,7 +64,18 @@ pub proof fn paths_stay_inside(strands: [Strand], group: [Thing]) {
   }
 }
 
+pub spec fn count_outside(group: [Thing]) -> Int { Thing.all.count(thing => not group.has(thing)) }
+
 // When a thing joins a group, that leaves fewer outside it.
+pub proof fn joining_leaves_fewer(group: [Thing], joiner: Thing) {
+  require not group.has(joiner)
+  claim 0 <= count_outside(group + [joiner]) < count_outside(group)
+
+  prove Thing.all.count(thing => thing == joiner) >= 1
+
+  fewer_outside(Thing.all, group, joiner)
+}
+
 proof fn fewer_outside(all: [Thing], group: [Thing], joiner: Thing) {
   require not group.has(joiner)
   claim all.count(thing => not (group + [joiner]).has(thing))
@@ -81,7 +92,7 @@ pub fn tied_things(strands: [Strand]) -> List<Thing> {
   while strands.first_where(s => tied.has(s.from) != tied.has(s.to)) is some(way_out) {
     // Nothing joins without a path. The loop ends when no strand leads out, so none is missed.
     invariant tied.has(:pillow) and every thing in tied { has_path(strands, thing) }
-    decreases Thing.all.count(thing => not tied.has(thing))
+    decreases count_outside(tied)
 
     (near, far) = if tied.has(way_out.from) {
       (way_out.from, way_out.to)
@@ -92,14 +103,8 @@ pub fn tied_things(strands: [Strand]) -> List<Thing> {
     proof path_goes_on(strands, near, far)
 
     // Each pass brings in a thing that wasn't there, so the loop ends.
-    prove not tied.has(far) and Thing.all.count(thing => thing == far) >= 1
-    spec before = tied
+    proof joining_leaves_fewer(tied, far)
     tied.push(far)
-
-    // The prover can do without these two steps, but only by a long search.
-    proof fewer_outside(Thing.all, before, far)
-    prove Thing.all.count(thing => not tied.has(thing))
-      < Thing.all.count(thing => not before.has(thing))
   }
 
   proof paths_stay_inside(strands, tied)

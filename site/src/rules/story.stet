@@ -15,15 +15,28 @@ pub fn retell(dream: Web) -> List<Line> {
     not dream.swallowed.has(line.from) and not dream.swallowed.has(line.thing)
   }
 
-  // It leaves none of them out.
+  // It leaves none of them out, and comes upon each just once.
   claim every thing in dream.things {
     thing == :pillow or any line in result { line.thing == thing }
   }
 
+  claim every thing: Thing { result.count(line => line.thing == thing) <= 1 }
+  claim every line in result { line.thing != :pillow }
+
+  // Each step is along a strand that's left, and the telling comes to an end.
+  claim every line in result {
+    any strand in dream.strands { strand.joins(line.from, line.thing) }
+  }
+
+  claim terminates
+
   var lines = List<Line>(), told: List<Thing> = [:pillow]
   while next_line(dream.strands, told) is some(line) {
     invariant told == [Thing.pillow] + lines.map(it => it.thing)
+    decreases paths.count_outside(told)
 
+    // Each line comes upon a thing that hasn't been told yet, so the loop ends.
+    proof paths.joining_leaves_fewer(told, line.thing)
     told.push(line.thing)
     lines.push(line)
   }
@@ -38,6 +51,7 @@ fn next_line(strands: [Strand], told: [Thing]) -> Line? {
     any strand in strands { strand.joins(line.from, line.thing) }
   }
 
+  claim if result is some(line) { told.has(line.from) and not told.has(line.thing) }
   claim if result is none {
     every strand in strands { told.has(strand.from) == told.has(strand.to) }
   }

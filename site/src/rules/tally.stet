@@ -14,6 +14,11 @@ pub data Tally {
 }
 
 pub fn Tally.of(dream: Web) -> Tally {
+  claim result.nightmares_eaten == dream.swallowed.count(thing => thing.is_nightmare())
+  claim result.nightmares_left == dream.things.count(thing => thing.is_nightmare())
+  claim result.treats_eaten == dream.swallowed.count(thing => is_treat(thing))
+  claim result.treats_left == dream.things.count(thing => is_treat(thing))
+
   Tally {
     nightmares_eaten: count(dream.swallowed, :frightening),
     nightmares_left: count(dream.things, :frightening),
@@ -22,10 +27,14 @@ pub fn Tally.of(dream: Web) -> Tally {
   }
 }
 
+spec fn is_treat(thing: Thing) -> Bool { thing != :pillow and not thing.is_nightmare() }
+
 fn count(among: [Thing], mood: Mood) -> Size { among.count(thing => thing.mood == mood) }
 
 // A star is lost for each nightmare that's left, and for each treat that's eaten.
 pub fn Tally.stars(self) -> Stars {
+  spec slips = @nightmares_left + @treats_eaten
+  claim if slips < 5 { result + slips == 5 } else { result == 0 }
   claim (result == most_stars) == (@nightmares_left == 0 and @treats_eaten == 0)
 
   max(0, most_stars - Int(@nightmares_left) - Int(@treats_eaten))

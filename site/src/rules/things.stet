@@ -29,3 +29,7 @@ pub table Thing | mood: Mood   | noun: Str {
 }
 
 pub fn Thing.is_nightmare(self) -> Bool { @mood == :frightening }
+
+// The claims about stars and colors take a thing's mood on trust.
+expect Thing.all.filter(thing => thing.is_nightmare())
+  == [:monster, :wolf, :spider, :ghost, :wardrobe, :storm, :clock, :bat, :snake]

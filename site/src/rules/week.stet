@@ -18,6 +18,17 @@ pub table Day | title: Str | treats: Int | frights: Int | opening: Int | tangles
 
 pub Day is Json
 
+// Each night is harder than the last: links grow sooner, the snout gives less time to press, and
+// there are no fewer nightmares or tangles.
+claim every day: Day {
+  if day.next() is some(next) {
+    next.link_gap < day.link_gap
+      and next.pace < day.pace
+      and next.frights >= day.frights
+      and next.tangles >= day.tangles
+  }
+}
+
 // A night runs from midnight to six.
 pub const hour_length = 12_000
 pub const night_length = 6 * hour_length

@@ -9,7 +9,11 @@ import ./keys
 import ./layout
 import ./morning { Morning }
 import ./pictures/scene { Scene }
+import ./rules/night
 import ./screen
+
+// Whatever handler or task is added later, the tapir bites only by way of game.bite.
+claim never uses night.Night.bite except [game.bite]
 
 view Page() {
   <main

@@ -73,6 +73,9 @@ pub fn pause() {
 }
 
 pub fn bite() {
+  // A press bites once at most.
+  claim Night.bite.calls.size <= 1
+
   if @phase != :dreaming or settle_in.running { return }
   :sniffing(leg, time) = @tonight.snout else return
   share = scene.share_along(leg, time, @tonight.day.pace)
@@ -100,6 +103,9 @@ task run_frames {
 }
 
 fn pass(elapsed: u16) {
+  // Time alone never bites.
+  claim never uses Night.bite
+
   if not screen.prefers_stillness { @drift += F64(elapsed) / 1000.0 }
   if edit @latest_gulp is some(latest) { latest.age += elapsed }
   if @latest_gulp is some(latest) and latest.age >= gulp_time { @latest_gulp = none }

@@ -27,6 +27,8 @@ pub type Night {
 }
   // The snout only ever touches a strand that holds.
   claim if @snout is :sniffing(leg, _) { @web.strands.has(leg.strand) }
+  // It's never left out on something that was swallowed.
+  claim @web.things.has(@snout.next_stop())
   // A new strand is faint for three seconds by the night's own clock. A bite takes no time, and
   // has its own claim about faint strands.
   claim every pub method except [bite] {
@@ -123,6 +125,7 @@ pub fn Night.bite(edit self) -> List<Thing>? {
 
   // However fast the presses come, the next one finds the tapir chewing.
   claim @touched() is none
+  claim if result is not none { @snout is :chewing(_, 0) }
 
   bitten = try @touched()
   meal = @web.bite(bitten)
@@ -145,6 +148,20 @@ pub fn Night.advance(edit self, elapsed: u16, lure: Strand?) {
 pub fn Night.wander(edit self, elapsed: u16, lure: Strand?) {
   claim identical(@web, old @web) and @time == old @time
 
+  // It never stops while there's a strand to go along, except to chew.
+  claim if @snout is :idle { @web.strands.is_empty() }
+
+  // It doesn't jump: it keeps to its strand, or goes on from the thing that it was heading for.
+  claim if @snout is :sniffing(leg, _) {
+    (old @snout is :sniffing(was, _) and was == leg) or leg.start() == (old @snout).next_stop()
+  }
+
+  // It chews for 1.1 seconds.
+  claim (@snout is :chewing(..)) == (old @snout is :chewing(_, time) and time + elapsed < 1100)
+  claim if old @snout is :chewing(at, time) and time + elapsed < 1100 {
+    @snout == :chewing(at, time + elapsed)
+  }
+
   // The snout hurries on its way to a lure, and slows down again once it's there.
   is_hurrying = lure is not none and lure != @touched()
   stride = if is_hurrying { Int(elapsed) * 3 / 2 } else { Int(elapsed) }
@@ -152,6 +169,7 @@ pub fn Night.wander(edit self, elapsed: u16, lure: Strand?) {
     :sniffing(leg, time) if time + stride < @day.pace => :sniffing(leg, time + stride)
     :chewing(at, time) if time + elapsed < chew_time => :chewing(at, time + elapsed)
     else => {
+      proof paths.is_never_alone(@web.strands, @snout.next_stop())
       next = @trail.go_on(@web.strands, @snout.next_stop(), lure, edit @rng)
       if next is some(leg) { :sniffing(leg, 0) } else { :idle }
     }

@@ -144,3 +144,18 @@ pub proof fn ends_agree(strands: [Strand]) {
     if has_path(strands, strand.from) { path_goes_on(strands, strand.from, strand.to) }
   }
 }
+
+// If some strand has a path, then a strand touches each thing that has one.
+pub proof fn is_never_alone(strands: [Strand], thing: Thing) {
+  require has_path(strands, thing) and every strand in strands { has_path(strands, strand.from) }
+  claim strands.is_empty() or any strand in strands { strand.touches(thing) }
+
+  if not strands.is_empty() and every strand in strands { not strand.touches(thing) } {
+    if thing == :pillow {
+      paths_stay_inside(strands, [:pillow])
+      prove strands[0].touches(thing)
+    } else {
+      paths_stay_inside(strands, Thing.all.filter(other => other != thing))
+    }
+  }
+}

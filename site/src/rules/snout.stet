@@ -22,11 +22,23 @@ fn legs_from(strands: [Strand], start: Thing) -> List<Leg> {
     .map(strand => Leg { strand, is_forward: strand.from == start })
 }
 
+// There's no way on only if no strand touches the thing, or if one is listed twice, which a web
+// rules out.
+spec fn is_stuck(strands: [Strand], start: Thing) -> Bool {
+  (every strand in strands { not strand.touches(start) })
+    or any strand: Strand { strands.count(it => it == strand) > 1 }
+}
+
 // The snout is too long to turn round, unless it has come to a dead end.
 fn onward(strands: [Strand], start: Thing, came_by: Strand?) -> List<Leg> {
   claim every leg in result { strands.has(leg.strand) and leg.start() == start }
+  claim if result.is_empty() { is_stuck(strands, start) }
 
   legs = legs_from(strands, start)
+  prove if came_by is some(came) {
+    legs.count(leg => leg.strand == came) <= strands.count(it => it == came)
+  }
+
   if legs.size == 1 { legs } else { legs.filter(leg => leg.strand != came_by) }
 }
 
@@ -60,6 +72,7 @@ pub fn Trail.go_on(
   edit rng: Rng,
 ) -> Leg? {
   claim if result is some(leg) { strands.has(leg.strand) and leg.start() == start }
+  claim if result is none { is_stuck(strands, start) }
 
   var legs = onward(strands, start, @strands.last())
   rng.shuffle(edit legs)

@@ -188,6 +188,9 @@ pub fn Web.bite(edit self, bitten: Strand) -> List<Thing> {
   // There are no surprises: it's just what the player was warned of, and never the pillow.
   claim result == old @hanging_by(bitten) and not result.has(:pillow)
 
+  // One end of the strand always stays, for the snout to go back to.
+  claim not (result.has(bitten.from) and result.has(bitten.to))
+
   // A faint strand fades if either of its ends is swallowed, and otherwise goes on growing.
   claim every wisp: Wisp {
     @wisps.has(wisp)
@@ -208,5 +211,11 @@ pub fn Web.bite(edit self, bitten: Strand) -> List<Thing> {
 
   proof paths.paths_remain(cut, @strands)
   proof paths.paths_stay_inside(@strands, @things)
+  prove not (loose.has(bitten.from) and loose.has(bitten.to)) by {
+    if loose.has(bitten.from) and loose.has(bitten.to) {
+      paths.paths_stay_inside(old @strands, @things)
+    }
+  }
+
   loose
 }

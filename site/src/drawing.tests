@@ -1,6 +1,11 @@
 // These read the picture back, since it's all that a player has to go on.
 import test_tabs { BrowserTab, css, wait }
-import ./helpers { await_snout, drawn, open_dream, start_on, strand }
+import ./helpers {
+  await_snout, drawn, drawn_strands, night_time, open_dream, open_quietly, start_on, strand,
+}
+import ./rules/night { Night }
+import ./rules/paths { Strand }
+import ./rules/things { Thing }
 
 with test_tabs
 
@@ -11,7 +16,14 @@ fn spot(tab: BrowserTab, selector: Str) -> Text {
   inside
 }
 
-fn place_of(tab: BrowserTab, noun: Str) -> Text { spot(tab, "[data-thing='{noun}']") }
+fn place_of(tab: BrowserTab, noun: Str) -> Text {
+  spot(tab, if noun == "pillow" { "g:has(> .knot)" } else { "[data-thing='{noun}']" })
+}
+
+fn runs_between(tab: BrowserTab, selector: Str, from: Str, to: Str) -> Bool {
+  line = tab.attribute(css(selector), "d") else panic("{selector} has no line")
+  line.starts_with("M {place_of(tab, from)} ") and line.ends_with(" {place_of(tab, to)}")
+}
 
 fn distance(one: Str, other: Str) -> F64 {
   numbers = "{one} {other}".split(' ').list().map(it => it.to_float() else panic("not a number"))
@@ -26,6 +38,71 @@ test "a strand is drawn from one of its things to the other" {
     expect line.starts_with("M {place_of(tab, from)} ") and line.ends_with(" {place_of(tab, to)}")
     expect tab.count(css("[data-thing='{to}'] [data-figure='{to}']")) == 1
   }
+}
+
+fn nouns(some_things: [Thing]) -> List<Text> { some_things.map(it => "{it.noun}").sorted() }
+
+fn ends(strands: [Strand]) -> List<(Text, Text)> {
+  strands.map(it => ("{it.from.noun}", "{it.to.noun}")).sorted()
+}
+
+test "as a night goes on, all that's in the web is drawn in its place, faint or not" {
+  set_time_limit(120s)
+  tab = open_quietly("/?night=sunday&dream=7")
+  tab.click("Start Sunday night")
+  var twin = Night(:sunday, 7), wisps_seen = Set<Strand>(), buds_seen = Set<Thing>()
+  for _ in 0..10 {
+    wait(2300ms)
+    while twin.time < night_time(tab) { twin.advance(100, none) }
+    wisps = twin.web.wisps.map(it => it.strand)
+    expect drawn(tab, "thing") == nouns(twin.web.things[1..])
+    expect drawn(tab, "bud") == nouns(twin.web.buds())
+    expect drawn_strands(tab, "strand") == ends(twin.web.strands)
+    expect drawn_strands(tab, "wisp") == ends(wisps)
+    for (from, to) in ends(twin.web.strands) {
+      expect runs_between(tab, ".strand{strand(from, to)}", from, to)
+    }
+
+    for (from, to) in ends(wisps) {
+      for part in [".dots", ".thread"] {
+        selector = ".wisp{strand(from, to)} {part}"
+        expect tab.is_visible(css(selector)) and runs_between(tab, selector, from, to)
+      }
+    }
+
+    for wisp in wisps { wisps_seen.add(wisp) }
+    for bud in twin.web.buds() { buds_seen.add(bud) }
+  }
+
+  // There were faint strands to buds and to things, and most of them were far from the pillow.
+  expect buds_seen.size >= 2 and wisps_seen.size >= buds_seen.size + 5
+  expect wisps_seen.count(it => not it.touches(:pillow)) >= 5
+}
+
+test "a thread creeps along a faint strand, and doesn't get to the end while it's faint" {
+  tab = start_on("pillow", "kite")
+  wait(1200ms)
+  [(from, to)] = drawn_strands(tab, "wisp") else panic("one strand sprouts at 1.5 seconds")
+  thread = css(".wisp{strand(from, to)} .thread")
+  var dashes = List<Text>()
+  for _ in 0..3 {
+    dashes.push(tab.attribute(thread, "stroke-dasharray") else "")
+    expect tab.attribute(thread, "pathLength") == "1"
+    wait(1400ms)
+  }
+
+  expect dashes == ["0.220 1", "0.500 1", "0.780 1"]
+}
+
+test "a nightmare is drawn in gloom and a treat in a glow, and a screen reader is told of each" {
+  tab = open_dream()
+  for noun in drawn(tab, "thing") {
+    halo = if noun is "bat" | "clock" | "storm" { "url(#gloom)" } else { "url(#glow)" }
+    expect tab.count(css(".thing[data-thing='{noun}'] [fill='{halo}']")) == 1
+    expect tab.name_of(css(".picture")).contains(noun)
+  }
+
+  expect tab.name_of(css(".picture")).split(',').list().size == 1 + 9
 }
 
 test "the nose goes out along the lit strand to a dead end, and comes back" {

@@ -38,3 +38,21 @@ pub fn drawn(tab: BrowserTab, kind: Str) -> List<Text> {
   nouns = Thing.all.map(thing => "{thing.noun}")
   nouns.filter(noun => tab.count(css(".{kind}[data-thing='{noun}']")) > 0).sorted()
 }
+
+// The two ends of each strand that's drawn with this class, in alphabetical order.
+pub fn drawn_strands(tab: BrowserTab, kind: Str) -> List<(Text, Text)> {
+  var found = List<(Text, Text)>()
+  for place in 1..=tab.count(css(".{kind}")) {
+    one = css(":nth-child({place} of .{kind})")
+    from = tab.attribute(one, "data-from") else panic("a strand says where it's from")
+    to = tab.attribute(one, "data-to") else panic("a strand says where it goes")
+    found.push((from, to))
+  }
+
+  found.sorted()
+}
+
+// The milliseconds since midnight, as the bar under the clock shows them.
+pub fn night_time(tab: BrowserTab) -> Int {
+  tab.attribute(css("progress"), "value")?.to_int() else panic("the bar has no value")
+}

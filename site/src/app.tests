@@ -1,5 +1,5 @@
 import test_tabs { css, role, wait }
-import ./helpers { await_snout, drawn, open_dream, start_on, strand }
+import ./helpers { await_snout, drawn, night_time, open_dream, start_on, strand }
 
 with test_tabs
 
@@ -93,6 +93,26 @@ test "a new strand is faint for three seconds, and then holds" {
   expect tab.count(css(".strand{strand(from, to)}")) == 1 and tab.count(css(".strand")) == 12
 }
 
+test "the night keeps real time at any frame rate, but a long gap counts as a tenth of a second" {
+  set_time_limit(120s)
+  (rate, expected) = each((144, 2000), (60, 2000), (24, 2000), (2, 400))
+  tab = start_on("pillow", "kite")
+  tab.set_frame_rate(rate)
+  wait(1s)
+  before = night_time(tab)
+  wait(2s)
+
+  // Either reading may be up to a frame old.
+  expect (night_time(tab) - before - expected).abs() <= min(1000 / rate + 1, 50)
+}
+
+test "the right mouse button doesn't bite" {
+  set_time_limit(120s)
+  tab = start_on("balloon", "bat")
+  tab.right_click(each("Bite", css(".picture")))
+  expect tab.count(css(".strand")) == 11
+}
+
 test "a pause stops the clock, and the press that ends it doesn't bite" {
   tab = start_on("pillow", "kite")
   wait(2100ms)
@@ -103,6 +123,18 @@ test "a pause stops the clock, and the press that ends it doesn't bite" {
   tab.press("space")
   wait(1800ms)
   expect tab.texts(css("[role=timer]")) == ["12:20"] and tab.count(css(".strand")) == 11
+}
+
+test "a faint strand doesn't get any older in a pause" {
+  tab = start_on("pillow", "kite")
+  wait(1200ms)
+  tab.press("escape")
+  wait(10s)
+  tab.click("Keep dreaming")
+  wait(2700ms)
+  expect tab.count(css(".strand")) == 11
+  wait(400ms)
+  expect tab.count(css(".strand")) == 12
 }
 
 test "going to another tab pauses the night" {

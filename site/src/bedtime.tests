@@ -1,4 +1,4 @@
-import test_tabs { css, open_tab, wait }
+import test_tabs { css, open_tab, role, wait }
 import ./helpers { open_quietly, start_on }
 
 with test_tabs
@@ -12,6 +12,23 @@ test "a finished night is remembered, and the next visit starts on the night aft
   expect tab.is_visible("Start Tuesday night") and tab.is_visible("Monday, best 1 star")
   tab.visit("/")
   expect tab.is_visible("Start Tuesday night") and tab.count(css(".week .earned")) == 1
+}
+
+test "nights that end together in several tabs are all remembered, each at its best" {
+  set_time_limit(4m)
+  better = start_on("balloon", "storm")
+  better.press("space")
+  worse = open_quietly("/?night=monday&dream=2")
+  worse.click("Start Monday night")
+  other = open_quietly("/?night=friday")
+  other.click("Start Friday night")
+  wait(73s)
+  expect better.is_visible(role(:img, "1 of 5 stars"))
+  expect worse.is_visible(role(:img, "0 of 5 stars"))
+
+  other.visit("/")
+  expect other.is_visible("Monday, best 1 star") and other.is_visible("Friday, best 0 stars")
+  expect other.is_visible("Start Tuesday night")
 }
 
 test "any night can be chosen, and Sunday's dream is the biggest" {

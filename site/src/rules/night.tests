@@ -66,3 +66,45 @@ test "each new strand holds in the first frame that's three seconds after it spr
 
   expect sprouted.count((strand, _) => night.web.strands.has(strand)) >= 4
 }
+
+test "in any opening web, the snout gets everywhere, and turns round only at a dead end" (
+  day: Day,
+  seed: u16,
+) {
+  var night = Night(day, seed), sniffed = Set<Strand>()
+  strands = copy night.web.strands
+  for _ in 0..8 * strands.size {
+    :sniffing(leg, 0) = copy night.snout else panic("it should be setting off along a strand")
+    sniffed.add(leg.strand)
+    night.wander(u16(day.pace - 1), none)
+    expect night.touched() == leg.strand
+    night.wander(1, none)
+    is_dead_end = strands.count(it => it.touches(leg.end())) == 1
+    expect (night.touched() == leg.strand) == is_dead_end
+  }
+
+  expect sniffed.size == strands.size
+}
+
+test "on any night, things and links keep growing, and none is still faint at six" (
+  day: Day,
+  seed: u16,
+  bite_gap: u8,
+) {
+  set_time_limit(120s)
+  var night = Night(day, seed), buds = Set<Thing>(), links = Set<Strand>()
+  for frame in 1..=720 {
+    night.advance(100, none)
+
+    // The opening is left alone, so that there's always something to grow on.
+    if frame > 250 and frame % (Int(bite_gap) + 1) == 0 { _ = night.bite() }
+    for wisp in night.web.wisps {
+      (from, to) = (wisp.strand.from, wisp.strand.to)
+      expect night.weaver.perch(from).is_beside(night.weaver.perch(to))
+      if night.web.things.has(to) { links.add(wisp.strand) } else { buds.add(to) }
+    }
+  }
+
+  expect night.is_over() and night.web.wisps.is_empty()
+  expect buds.size >= 2 and links.size >= 2
+}

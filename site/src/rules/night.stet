@@ -125,7 +125,7 @@ pub fn Night.bite(edit self) -> List<Thing>? {
 
   // However fast the presses come, the next one finds the tapir chewing.
   claim @touched() is none
-  claim if result is not none { @snout is :chewing(_, 0) }
+  claim if old @touched() is some(bitten) { @snout is :chewing(at, 0) and bitten.touches(at) }
 
   bitten = try @touched()
   meal = @web.bite(bitten)
@@ -136,6 +136,7 @@ pub fn Night.bite(edit self) -> List<Thing>? {
 pub fn Night.advance(edit self, elapsed: u16, lure: Strand?) {
   // The clock keeps time until six.
   claim if old @time < 72_000 { @time == old @time + elapsed } else { identical(self, old self) }
+  claim if old @time < 72_000 { snout_goes_on(old @snout, elapsed, self) }
 
   if @is_over() { return }
   @time += elapsed
@@ -144,23 +145,27 @@ pub fn Night.advance(edit self, elapsed: u16, lure: Strand?) {
   @wander(elapsed, lure)
 }
 
+// The snout chews for 1.1 seconds, and otherwise never stops while there's a strand to go along.
+// It gets further along its strand, or sets off from the thing that it was heading for.
+spec fn snout_goes_on(before: Snout, elapsed: u16, after: Night) -> Bool {
+  if before is :chewing(at, time) and time + elapsed < 1100 {
+    return after.snout is :chewing(still_at, later) and still_at == at and later == time + elapsed
+  }
+
+  match after.snout {
+    :sniffing(leg, later) => (later == 0 and leg.start() == before.next_stop())
+      or (before is :sniffing(was, time)
+        and was == leg
+        and time + elapsed <= later < after.day.pace)
+    :chewing(..) => false
+    :idle => after.web.strands.is_empty()
+  }
+}
+
 // Moves the snout, and leaves the dream as it is.
 pub fn Night.wander(edit self, elapsed: u16, lure: Strand?) {
   claim identical(@web, old @web) and @time == old @time
-
-  // It never stops while there's a strand to go along, except to chew.
-  claim if @snout is :idle { @web.strands.is_empty() }
-
-  // It doesn't jump: it keeps to its strand, or goes on from the thing that it was heading for.
-  claim if @snout is :sniffing(leg, _) {
-    (old @snout is :sniffing(was, _) and was == leg) or leg.start() == (old @snout).next_stop()
-  }
-
-  // It chews for 1.1 seconds.
-  claim (@snout is :chewing(..)) == (old @snout is :chewing(_, time) and time + elapsed < 1100)
-  claim if old @snout is :chewing(at, time) and time + elapsed < 1100 {
-    @snout == :chewing(at, time + elapsed)
-  }
+  claim snout_goes_on(old @snout, elapsed, self)
 
   // The snout hurries on its way to a lure, and slows down again once it's there.
   is_hurrying = lure is not none and lure != @touched()

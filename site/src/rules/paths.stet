@@ -149,13 +149,4 @@ pub proof fn ends_agree(strands: [Strand]) {
 pub proof fn is_never_alone(strands: [Strand], thing: Thing) {
   require has_path(strands, thing) and every strand in strands { has_path(strands, strand.from) }
   claim strands.is_empty() or any strand in strands { strand.touches(thing) }
-
-  if not strands.is_empty() and every strand in strands { not strand.touches(thing) } {
-    if thing == :pillow {
-      paths_stay_inside(strands, [:pillow])
-      prove strands[0].touches(thing)
-    } else {
-      paths_stay_inside(strands, Thing.all.filter(other => other != thing))
-    }
-  }
 }

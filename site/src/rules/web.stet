@@ -105,6 +105,10 @@ pub fn Web.grow(edit self, elapsed: u16) {
 
     @hold(wisp.strand)
   }
+
+  // The prover can do without these two steps, but only by a long search.
+  prove @strands == old @strands + ripe.map(it => it.strand)
+  prove every wisp in ripe { @strands.has(wisp.strand) }
 }
 
 // Each wisp either ripens or gets older, and none does both.

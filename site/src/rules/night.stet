@@ -31,9 +31,8 @@ pub type Night {
   claim @web.things.has(@snout.next_stop())
   // A new strand is faint for three seconds by the night's own clock. A bite takes no time, and
   // has its own claim about faint strands.
-  claim every pub method except [bite] {
-    nothing_holds_early(old self, self) and nothing_holds_late(old self, self)
-  }
+  claim every pub method except [bite] { nothing_holds_early(old self, self) }
+  claim every pub method except [bite] { nothing_holds_late(old self, self) }
   // Without a bite, nothing is cut and nothing is swallowed.
   claim every pub method except [bite] { nothing_is_lost(old @web, @web) }
 

@@ -41,12 +41,12 @@ async function startNight(page) {
 }
 
 // Points on the screen along part of a line, from one share of its length to another.
-function pointsAlong(page, selector, from, to) {
-  return page.run((selector, from, to) => {
-    // Whatever fades in or flashes has had 0.7 seconds, and whatever trembles keeps still.
+function pointsAlong(page, selector, from, to, age = 700) {
+  return page.run((selector, from, to, age) => {
+    // Whatever fades in or flashes has had this many milliseconds, and whatever trembles keeps still.
     for (const animation of document.getAnimations()) {
       animation.pause();
-      animation.currentTime = 700;
+      animation.currentTime = age;
     }
 
     const line = document.querySelector(selector);
@@ -55,7 +55,7 @@ function pointsAlong(page, selector, from, to) {
       const at = line.getPointAtLength(share * line.getTotalLength()).matrixTransform(line.getScreenCTM());
       return [at.x, at.y];
     });
-  }, selector, from, to);
+  }, selector, from, to, age);
 }
 
 // The names of the colors that cover at least a quarter of these points.
@@ -100,6 +100,29 @@ async function checkStakes(open, size) {
   }
 }
 
+// A snout that has nothing left to go along sets off on the next strand the moment that it holds.
+async function checkNewStrand(open, size) {
+  const page = await open(dream, size);
+  await startNight(page);
+
+  // Presses count only from a moment after the start, by the real clock.
+  await new Promise((go) => setTimeout(go, 500));
+
+  // A monster is the first to grow on the bare pillow, and then a treat.
+  for (const name of ["green", "orange"]) {
+    await page.run(async () => {
+      for (let frames = 0; frames < 720 && document.querySelector(".strand"); frames++) {
+        document.querySelector(".bite").click();
+        await giveFrame();
+      }
+    });
+
+    await playUntil(page, ".touched");
+    const middle = await pointsAlong(page, ".touched", 0.4, 0.6, 50);
+    assert.deepEqual(await colorsOf(page, middle), [name], "a lit strand that has only just held");
+  }
+}
+
 async function checkFaintness(open, size) {
   const page = await open(dream, size);
   await startNight(page);
@@ -140,6 +163,7 @@ async function checkBud(open, size) {
 await withChromium(async (open) => {
   for (const size of [[1280, 800], [390, 800]]) {
     await checkStakes(open, size);
+    await checkNewStrand(open, size);
     await checkFaintness(open, size);
     await checkThread(open, size);
     await checkBud(open, size);

@@ -38,6 +38,9 @@ function playUntil(page, selector) {
 async function startNight(page) {
   await page.run(() => document.querySelector(".panel .primary").click());
   await playUntil(page, ".phase-dreaming");
+
+  // Presses count only from a moment after the start, by the real clock.
+  await new Promise((go) => setTimeout(go, 500));
 }
 
 // Points on the screen along part of a line, from one share of its length to another.
@@ -105,9 +108,6 @@ async function checkNewStrand(open, size) {
   const page = await open(dream, size);
   await startNight(page);
 
-  // Presses count only from a moment after the start, by the real clock.
-  await new Promise((go) => setTimeout(go, 500));
-
   // A monster is the first to grow on the bare pillow, and then a treat.
   for (const name of ["green", "orange"]) {
     await page.run(async () => {
@@ -121,6 +121,36 @@ async function checkNewStrand(open, size) {
     const middle = await pointsAlong(page, ".touched", 0.4, 0.6, 50);
     assert.deepEqual(await colorsOf(page, middle), [name], "a lit strand that has only just held");
   }
+}
+
+// Runs in the page. It plays a night with a bite every two seconds, and lists each color that the lit
+// strand and the rings have with each warning, at the start, middle and end of any animation.
+async function warningColors() {
+  const seen = new Set();
+  for (let frames = 0; document.querySelector(".phase-dreaming"); frames++) {
+    for (const line of document.querySelectorAll(".touched, .ring")) {
+      for (const age of [0, 300, 700]) {
+        for (const animation of line.getAnimations()) {
+          animation.pause();
+          animation.currentTime = age;
+        }
+
+        seen.add(`${document.querySelector("main").dataset.stakes} ${getComputedStyle(line).stroke}`);
+      }
+    }
+
+    if (frames % 20 === 19) document.querySelector(".bite").click();
+    await giveFrame();
+  }
+
+  return [...seen];
+}
+
+async function checkWholeNight(open, size) {
+  const page = await open("/?night=sunday&dream=7", size);
+  await startNight(page);
+  const seen = (await page.run(warningColors)).map((it) => `${it.split(" ")[0]} is ${colorName(it.match(/\d+/g).map(Number))}`);
+  assert.deepEqual([...new Set(seen)].sort(), ["costly is orange", "nothing is white", "tasty is green"]);
 }
 
 async function checkFaintness(open, size) {
@@ -164,6 +194,7 @@ await withChromium(async (open) => {
   for (const size of [[1280, 800], [390, 800]]) {
     await checkStakes(open, size);
     await checkNewStrand(open, size);
+    await checkWholeNight(open, size);
     await checkFaintness(open, size);
     await checkThread(open, size);
     await checkBud(open, size);

@@ -33,7 +33,7 @@ test "the lit strand is green for nightmares, orange for a treat, and white for 
   expect color_name("tasty") == "green"
   expect color_name("costly") == "orange"
   expect color_name("nothing") == "white"
-  expect declared(dream_sheet, "path.strand.touched", "stroke") == "var(--stakes)"
+  expect declared(dream_sheet, "path.strand.touched", "stroke") == "var(--stakes) !important"
 }
 
 test "a new strand and its bud are faint, but not invisible" {

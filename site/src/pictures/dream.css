@@ -7,7 +7,9 @@ path.strand, .wisp path, .knot {
 
 path.strand { animation: take-hold 0.6s; }
 path.strand.lured { stroke: #e4ff7a; stroke-width: 4.5; }
-path.strand.touched { stroke: var(--stakes); stroke-width: 7; }
+
+/* Only an important color wins over an animation, such as the white flash of taking hold. */
+path.strand.touched { stroke: var(--stakes) !important; stroke-width: 7; }
 
 :global(.phase-morning) path.strand, :global(.phase-morning) .knot { stroke: #7a5390; }
 

@@ -13,3 +13,19 @@ test "the night stays paused while Escape is held down" {
   tab.press("escape")
   expect tab.count(css(".phase-dreaming")) == 1
 }
+
+test "a key that's held down does no more than its first press, at night or in a pause" {
+  set_time_limit(120s)
+  tab = start_on("balloon", "bat")
+  if each(false, true) { tab.press("escape") }
+
+  // With Caps Lock on, M is a capital.
+  key = each("space", "enter", "escape", "m", "M")
+  tab.key_down(key)
+  wait(1200ms)
+  for _ in 0..2 {
+    before = tab.screen()
+    tab.key_repeat(key)
+    expect tab.screen() == before
+  }
+}

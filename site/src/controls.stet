@@ -79,7 +79,12 @@ pub view BottomBar() {
 }
 
 pub view Paused() {
-  <dialog.Dialog aria-label="Paused" on.close={game.play()}>
+  // The Escape that paused the night may still be down, and its repeats mustn't end the pause.
+  <dialog.Dialog
+    aria-label="Paused"
+    on.close={game.play()}
+    on.keydown.escape={if event.repeat { event.prevent_default() }}
+  >
     <h2>"The tapir holds its breath"</h2>
     <p>"Nothing grows until you come back."</p>
     <div class="keys"><KeyList/></div>

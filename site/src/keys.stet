@@ -20,10 +20,10 @@ var listener = shortcuts.Listener()
 
 pub fn press(event: KeyEvent) {
   if game.phase != :dreaming { return }
-
-  // A key that's held down mustn't go on biting, not even by pressing the Bite button.
-  if event.repeat and event.key is " " | "Enter" | "Escape" | "m" { return event.prevent_default() }
   move = @listener.press(event, listed) else return
+
+  // A key that's held down only goes on moving the firefly.
+  if event.repeat and move is not :left | :right | :up | :down { return }
   match move {
     :bite => game.bite()
     :left => firefly.hop(-1.0, 0.0)

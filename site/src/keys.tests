@@ -29,3 +29,11 @@ test "a key that's held down does no more than its first press, at night or in a
     expect tab.screen() == before
   }
 }
+
+test "Escape pauses while the pointer rests on the Pause button" {
+  tab = start_on("pillow", "kite")
+  tab.hover("Pause")
+  wait(1s)
+  tab.press("escape")
+  expect tab.is_visible("Keep dreaming")
+}

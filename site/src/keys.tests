@@ -37,3 +37,20 @@ test "Escape pauses while the pointer rests on the Pause button" {
   tab.press("escape")
   expect tab.is_visible("Keep dreaming")
 }
+
+test "each key works at its first press, wherever the pointer or the focus rests" {
+  set_time_limit(120s)
+  tab = start_on("balloon", "bat")
+  button = css(each(".bite", "header button:first-of-type", "header button:last-of-type"))
+  if each(true, false) { tab.hover(button) } else { tab.focus(button) }
+  wait(600ms)
+  (key, outcome) = each(
+    ("escape", ".phase-paused"),
+    ("space", ".eaten"),
+    ("up", ".firefly"),
+    ("m", "[aria-label='Turn sound off']"),
+  )
+  expect tab.count(css(outcome)) == 0
+  tab.press(key)
+  expect tab.count(css(outcome)) == 1
+}

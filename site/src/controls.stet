@@ -28,11 +28,11 @@ pub view TopBar() {
         {@eaten.treats_eaten.with_noun("treat", "treats")} " lost"
       </span>
     </p>
+    // These have titles, since one of Stet's tooltips would take the Escape that's meant to pause.
     <button
       class="icon ghost"
       aria-label={if saved.is_muted { "Turn sound on" } else { "Turn sound off" }}
-      data-tip="Sound"
-      data-tip-keys="M"
+      title="Sound (M)"
       on.click={saved.toggle_sound()}
     >
       <Icon name={if saved.is_muted { icons.volume_x } else { icons.volume_2 }}/>
@@ -40,8 +40,7 @@ pub view TopBar() {
     <button
       class="icon ghost"
       aria-label="Pause"
-      data-tip="Pause"
-      data-tip-keys="Esc"
+      title="Pause (Esc)"
       on.click={game.pause()}
     >
       <Icon name={icons.pause}/>

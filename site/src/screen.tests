@@ -1,4 +1,5 @@
 import test_tabs { css, open_tab, wait }
+import ./helpers { open_quietly }
 
 with test_tabs
 
@@ -16,4 +17,17 @@ test "the whole game fits a phone either way up, and follows a change of size" {
       expect box.y >= 0.0 and box.y + box.height <= F64(high)
     }
   }
+}
+
+test "on a phone, the notice that a story was copied doesn't cover the next night's Bite button" {
+  set_time_limit(4m)
+  tab = open_quietly("/?dream=2")
+  tab.resize(390, 800)
+  tab.click("Start Monday night")
+  wait(74s)
+  tab.click("Copy the story")
+  tab.click("On to Tuesday")
+  tab.click("Start Tuesday night")
+  wait(400ms)
+  expect not tab.bounding_box(css(".toast")).overlaps(tab.bounding_box("Bite"))
 }

@@ -19,15 +19,23 @@ test "the whole game fits a phone either way up, and follows a change of size" {
   }
 }
 
-test "on a phone, the notice that a story was copied doesn't cover the next night's Bite button" {
+test "no notice covers a button or the warning at night, in a window of any shape" {
   set_time_limit(4m)
   tab = open_quietly("/?dream=2")
-  tab.resize(390, 800)
+  tab.set_storage_full(true)
   tab.click("Start Monday night")
   wait(74s)
   tab.click("Copy the story")
-  tab.click("On to Tuesday")
-  tab.click("Start Tuesday night")
-  wait(400ms)
-  expect not tab.bounding_box(css(".toast")).overlaps(tab.bounding_box("Bite"))
+  tab.press_in("On to Tuesday", "enter")
+  tab.press_in("Start Tuesday night", "enter")
+  for (wide, high) in [(390, 800), (320, 568), (844, 390), (1280, 800)] {
+    tab.resize(wide, high)
+    wait(400ms)
+    for notice in [css(".toast"), css("[role=alert]", showing: "couldn't be saved")] {
+      box = tab.bounding_box(notice)
+      expect box.x >= 0.0 and box.x + box.width <= F64(wide) and box.y >= 0.0
+      expect not tab.bounding_boxes(css(".bite, .caption, header button"))
+        .any(it => it.overlaps(box))
+    }
+  }
 }

@@ -30,3 +30,10 @@ expect can_hop_everywhere(:wednesday, 67, false)
 
 // Here two strands sway so close that one was once mistaken for the other.
 expect can_hop_everywhere(:wednesday, 27, true)
+
+test "pointing three quarters of the way along a long strand picks it, and not a shorter one" {
+  tonight = Night(:monday, 14)
+  sky = Sky { stage: Stage.filling(1280.0, 724.0), perches: tonight.weaver.perches, time: 0.0 }
+  long = Strand { from: :pillow, to: :kite }
+  expect strand_near(sky, tonight.web.strands, sky.curve(long).at(0.75)) == long
+}

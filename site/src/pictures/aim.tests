@@ -37,3 +37,44 @@ test "pointing three quarters of the way along a long strand picks it, and not a
   long = Strand { from: :pillow, to: :kite }
   expect strand_near(sky, tonight.web.strands, sky.curve(long).at(0.75)) == long
 }
+
+// The picture's size in a desktop's window, and in a phone's either way up.
+type Screen = desktop | upright | sideways
+
+fn sky_over(tonight: Night, screen: Screen, time: F64) -> Sky {
+  frame = match screen {
+    :desktop => Stage.filling(1280.0, 724.0)
+    :upright => Stage.filling(390.0, 700.0)
+    :sideways => Stage.filling(844.0, 314.0)
+  }
+
+  Sky { stage: frame, perches: tonight.weaver.perches, time }
+}
+
+// Whether a bubble, or the knot on the pillow, hides this point of a strand.
+fn is_hidden(sky: Sky, strand: Strand, at: Point) -> Bool {
+  [strand.from, strand.to].any(end => (sky.place(end) - at).length() < 51.0)
+}
+
+test "pointing at any part of a strand that shows picks a strand that's under the pointer" (
+  day: Day,
+  seed: u8,
+  seconds: u8,
+  screen: Screen,
+) {
+  set_time_limit(120s)
+  var tonight = Night(day, seed)
+  for _ in 0..seconds % 72 { tonight.advance(1000, none) }
+  sky = sky_over(tonight, screen, F64(seconds))
+  for strand in tonight.web.strands {
+    for step in 1..20 {
+      at = sky.curve(strand).at(F64(step) / 20.0)
+      if is_hidden(sky, strand, at) { continue }
+      picked = strand_near(sky, tonight.web.strands, at) else panic("nothing was picked")
+
+      // A lured strand is 4.5 wide.
+      expect picked == strand
+        or any i in 0..=400 { (sky.curve(picked).at(F64(i) / 400.0) - at).length() < 4.5 }
+    }
+  }
+}

@@ -11,10 +11,15 @@ pub fn strand_near(sky: Sky, strands: [Strand], at: Point) -> Strand? {
   if gap(sky, nearest, at) <= reach { nearest } else { none }
 }
 
-// The ends are left out, since other strands meet there too.
+// The very ends are left out, since other strands meet there too.
 fn gap(sky: Sky, strand: Strand, at: Point) -> F64 {
   line = sky.curve(strand)
-  min((line.at(0.3) - at).length(), min((line.at(0.5) - at).length(), (line.at(0.7) - at).length()))
+  var least = (line.at(0.5) - at).length()
+  for step in 6..=34 {
+    least = min(least, (line.at(F64(step) / 40.0) - at).length())
+  }
+
+  least
 }
 
 // The middle of the next strand in a direction, which is a step of length one. Each direction has a

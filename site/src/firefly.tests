@@ -1,5 +1,5 @@
 import test_tabs { becomes_true, css, open_blank_tab, wait }
-import ./helpers { open_dream, start_on, strand }
+import ./helpers { drawn_strands, open_dream, start_on, strand }
 
 with test_tabs
 
@@ -46,4 +46,15 @@ test "a finger on the picture leaves the firefly there, and bites only with the 
   expect tab.count(css(".firefly")) == 1 and tab.count(css(".strand")) == 11
   tab.tap("Bite")
   expect tab.count(css(".strand")) < 11
+}
+
+test "the firefly stays on its strand when a phone is turned on its side" {
+  set_time_limit(120s)
+  tab = start_on("pillow", "kite")
+  tab.resize(390, 800)
+  for key in ["up", "right", "up", "up"] { tab.press(key) }
+  [chosen] = drawn_strands(tab, "lured") else panic("the firefly is on a strand")
+  tab.resize(800, 390)
+  wait(100ms)
+  expect drawn_strands(tab, "lured") == [chosen]
 }

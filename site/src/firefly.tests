@@ -58,3 +58,25 @@ test "the firefly stays on its strand when a phone is turned on its side" {
   wait(100ms)
   expect drawn_strands(tab, "lured") == [chosen]
 }
+
+test "whichever strand the firefly is put on, it stays through the start and any change of size" {
+  set_time_limit(120s)
+  tab = open_blank_tab()
+  tab.add_touch_screen()
+  tab.store(:local, "muted", "true")
+  tab.visit("/?dream=2")
+  tab.set_frame_rate(10)
+  tab.resize(390, 800)
+  (from, to) = each(("balloon", "bat"), ("storm", "clock"), ("whale", "kite"))
+  line = tab.attribute(css(".strand{strand(from, to)}"), "d") else panic("it isn't drawn")
+  ends = line.split(' ').list().filter_map(word => word.to_float())
+  tab.finger_down(css(".picture"), (ends[0] + ends[6]) / 2.0, (ends[1] + ends[7]) / 2.0)
+  tab.finger_up()
+  expect tab.count(css(".lured{strand(from, to)}")) == 1
+  tab.tap("Start Monday night")
+  for (wide, high) in [(390, 800), (800, 390), (320, 568), (1920, 1080)] {
+    tab.resize(wide, high)
+    wait(100ms)
+    expect tab.count(css(".lured{strand(from, to)}")) == 1
+  }
+}

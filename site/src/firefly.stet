@@ -2,9 +2,12 @@
 import ./game
 import ./layout
 import ./pictures/aim
-import ./pictures/curve { Point, point }
+import ./pictures/curve { point }
+import ./pictures/stage { Spot }
 
-pub var place: Point? = none
+var spot: Spot? = none
+
+live place = @spot.map(it => layout.frame.point_of(it))
 
 pub live lure = if @place is some(at) {
   aim.strand_near(layout.sky, game.tonight.web.strands, at)
@@ -13,15 +16,16 @@ pub live lure = if @place is some(at) {
 }
 
 pub fn follow(event: PointerEvent) {
-  @place = layout.frame.corner() + point(event.x, event.y) / layout.frame.scale
+  @spot = layout.frame.spot_at(layout.frame.corner() + point(event.x, event.y) / layout.frame.scale)
 }
 
 pub fn hop(x: F64, y: F64) {
   from = @place else layout.sky.place(:pillow)
-  @place = aim.hop(layout.sky, game.tonight.web.strands, from, point(x, y)) else from
+  to = aim.hop(layout.sky, game.tonight.web.strands, from, point(x, y)) else from
+  @spot = layout.frame.spot_at(to)
 }
 
-pub fn dismiss() { @place = none }
+pub fn dismiss() { @spot = none }
 
 pub view Firefly() {
   if @place is some(at) {

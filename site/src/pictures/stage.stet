@@ -21,14 +21,29 @@ pub fn Stage.filling(pixels_wide: F64, pixels_high: F64) -> Stage {
 
 pub fn Stage.corner(self) -> Point { point(-@width / 2.0, -@height) }
 
-pub fn Stage.place(self, perch: Perch) -> Point {
-  if perch == perches.pillow_perch { return knot }
+// The step from one column of perches to the next, and from one row up to the next.
+fn Stage.spacing(self) -> Point {
   column_gap = min((@width / 2.0 - 66.0) / F64(perches.outer_column), 122.0)
 
   // The top row stays clear of the clock and the buttons, whose size is in pixels.
   headroom = 60.0 + 56.0 / @scale
   row_gap = min((@height + knot.y - headroom) / F64(perches.top_row), 210.0)
-  point(F64(perch.column) * column_gap, knot.y - F64(perch.row) * row_gap)
+  point(column_gap, -row_gap)
+}
+
+// A place among the perches, which means the same part of the dream in a window of any shape.
+pub data Spot { column: F64, row: F64 }
+
+pub fn Stage.spot_at(self, at: Point) -> Spot {
+  Spot { column: (at.x - knot.x) / @spacing().x, row: (at.y - knot.y) / @spacing().y }
+}
+
+pub fn Stage.point_of(self, spot: Spot) -> Point {
+  knot + point(spot.column * @spacing().x, spot.row * @spacing().y)
+}
+
+pub fn Stage.place(self, perch: Perch) -> Point {
+  @point_of(Spot { column: F64(perch.column), row: F64(perch.row) })
 }
 
 // The dream at one moment, as it drifts. The time is in seconds.

@@ -80,3 +80,22 @@ test "whichever strand the firefly is put on, it stays through the start and any
     expect tab.count(css(".lured{strand(from, to)}")) == 1
   }
 }
+
+test "the keyboard can do all that a mouse can with the firefly, at bedtime and at night" {
+  set_time_limit(120s)
+  tab = open_dream()
+  if each(false, true) { tab.click("Start Monday night") }
+  tab.press("up")
+  tab.press("right")
+  expect tab.count(css(".lured{strand("pillow", "staircase")}")) == 1
+  expect becomes_true(4s, () => tab.count(css(".touched.lured")) == 1)
+  tab.press("backspace")
+  expect tab.count(css(".firefly, .lured")) == 0
+}
+
+test "Space and Enter start the night, with the firefly where the arrows left it" {
+  tab = open_dream()
+  tab.press("up")
+  tab.press(each("space", "enter"))
+  expect tab.count(css(".phase-dreaming .lured{strand("pillow", "whale")}")) == 1
+}

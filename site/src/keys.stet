@@ -1,26 +1,32 @@
-// The keyboard, while a night is being played.
+// The keyboard, at bedtime and while a night is being played.
 import widgets/shortcuts { Command }
 import ./firefly
 import ./game
 import ./saved
 
-type Move = bite | left | right | up | down | pause | mute
+type Move = bite | left | right | up | down | dismiss | pause | mute
 
-const listed: List<Command<Move>> = [
-  Command { id: :bite, label: "Bite", keys: "space" },
+const steering: List<Command<Move>> = [
   Command { id: :left, label: "Firefly left", keys: "left" },
   Command { id: :right, label: "Firefly right", keys: "right" },
   Command { id: :up, label: "Firefly up", keys: "up" },
   Command { id: :down, label: "Firefly down", keys: "down" },
+  Command { id: :dismiss, label: "Firefly away", keys: "backspace" },
+]
+
+const playing: List<Command<Move>> = [
+  Command { id: :bite, label: "Bite", keys: "space" },
   Command { id: :pause, label: "Pause", keys: "escape" },
   Command { id: :mute, label: "Sound on or off", keys: "m" },
 ]
 
+const listed = playing + steering
+
 var listener = shortcuts.Listener()
 
 pub fn press(event: KeyEvent) {
-  if game.phase != :dreaming { return }
-  move = @listener.press(event, listed) else return
+  if game.phase is :paused | :morning { return }
+  move = @listener.press(event, if game.phase == :bedtime { steering } else { listed }) else return
 
   // A key that's held down only goes on moving the firefly.
   if event.repeat and move is not :left | :right | :up | :down { return }
@@ -30,6 +36,7 @@ pub fn press(event: KeyEvent) {
     :right => firefly.hop(1.0, 0.0)
     :up => firefly.hop(0.0, -1.0)
     :down => firefly.hop(0.0, 1.0)
+    :dismiss => firefly.dismiss()
     :pause => game.pause()
     :mute => saved.toggle_sound()
   }

@@ -55,3 +55,8 @@ test "the whole text of a story names exactly the survivors" (steps: List<(u8, T
   expect named_in(text) == Thing.all.filter(thing => dream.things.has(thing))
   expect lines.size == dream.things.size - 1
 }
+
+test "a dream of nothing but a wolf wasn't nearly all lovely" {
+  lines = retell(web_of([(:pillow, :wolf)]))
+  expect ending(lines) == "I was quite brave, I think. Can we leave the light on tonight?"
+}

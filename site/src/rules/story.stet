@@ -97,8 +97,8 @@ pub fn ending(lines: [Line]) -> Str {
   match lines.count(line => line.thing.is_nightmare()) {
     0 if lines.size < 4 => "It was only a little dream, but it was a nice one."
     0 => "It was the best dream I ever had. Can I go back to sleep?"
-    1 => "It was nearly all lovely. I shut my eyes for the other bit."
-    2 | 3 => "I was quite brave, I think. Can we leave the light on tonight?"
+    1 if lines.size > 2 => "It was nearly all lovely. I shut my eyes for the other bit."
+    1..=3 => "I was quite brave, I think. Can we leave the light on tonight?"
     else => "I am never going to sleep again."
   }
 }

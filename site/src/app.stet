@@ -15,6 +15,9 @@ import ./screen
 // Whatever handler or task is added later, the tapir bites only by way of game.bite.
 claim never uses night.Night.bite except [game.bite]
 
+// Only the picture, the keys and the Bite button call that, and never a frame or a timer.
+claim never uses game.bite except [press_picture, keys.press, BottomBar]
+
 view Page() {
   <main
     class="phase-{game.phase.name}"

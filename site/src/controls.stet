@@ -37,12 +37,7 @@ pub view TopBar() {
     >
       <Icon name={if saved.is_muted { icons.volume_x } else { icons.volume_2 }}/>
     </button>
-    <button
-      class="icon ghost"
-      aria-label="Pause"
-      title="Pause (Esc)"
-      on.click={game.pause()}
-    >
+    <button class="icon ghost" aria-label="Pause" title="Pause (Esc)" on.click={game.pause()}>
       <Icon name={icons.pause}/>
     </button>
   </header>

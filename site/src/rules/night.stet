@@ -35,6 +35,8 @@ pub type Night {
   claim every pub method except [bite] { nothing_holds_late(old self, self) }
   // Without a bite, nothing is cut and nothing is swallowed.
   claim every pub method except [bite] { nothing_is_lost(old @web, @web) }
+  // A night keeps its pace, and its stars go to the day that was played.
+  claim every pub method { @day == old @day }
 
 spec fn nothing_is_lost(before: Web, after: Web) -> Bool {
   after.swallowed == before.swallowed
@@ -149,6 +151,15 @@ pub fn Night.advance(edit self, elapsed: u16, lure: Strand?) {
 spec fn snout_goes_on(before: Snout, elapsed: u16, after: Night) -> Bool {
   if before is :chewing(at, time) and time + elapsed < 1100 {
     return after.snout is :chewing(still_at, later) and still_at == at and later == time + elapsed
+  }
+
+  // It stays on a strand for the day's pace, or two thirds of that in a hurry, so there's always
+  // time to bite it.
+  if before is :sniffing(was, time) and 2 * time + 3 * elapsed < 2 * after.day.pace {
+    return after.snout is :sniffing(leg, later)
+      and leg == was
+      and time + elapsed <= later
+      and 2 * later <= 2 * time + 3 * elapsed
   }
 
   match after.snout {

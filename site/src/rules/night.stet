@@ -139,6 +139,9 @@ pub fn Night.advance(edit self, elapsed: u16, lure: Strand?) {
   claim if old @time < 72_000 { @time == old @time + elapsed } else { identical(self, old self) }
   claim if old @time < 72_000 { snout_goes_on(old @snout, elapsed, self) }
 
+  // No frame hangs the page, wherever the firefly is.
+  claim terminates
+
   if @is_over() { return }
   @time += elapsed
   @web.grow(elapsed)

@@ -44,16 +44,40 @@ fn onward(strands: [Strand], start: Thing, came_by: Strand?) -> List<Leg> {
 
 // How many more strands the snout would take after this leg to be on the goal.
 fn distance(strands: [Strand], first: Leg, goal: Strand) -> Int? {
+  claim terminates
+
   var seen: List<Leg> = [first], front: List<Leg> = [first], steps = 0
   while not front.is_empty() {
+    // Each pass comes upon a leg that hasn't been seen, or else is the last.
+    decreases (
+      unseen(strands, seen, true) + unseen(strands, seen, false),
+      Int(not front.is_empty()),
+    )
+
     if front.any(leg => leg.strand == goal) { return steps }
     front =
       front.flat_map(leg => onward(strands, leg.end(), leg.strand)).filter(leg => not seen.has(leg))
+    proof seeing_leaves_fewer(strands, seen, front, true)
+    proof seeing_leaves_fewer(strands, seen, front, false)
     seen.extend(front)
     steps += 1
   }
 
   none
+}
+
+// How many strands haven't been gone along in this direction.
+spec fn unseen(strands: [Strand], seen: [Leg], is_forward: Bool) -> Int {
+  strands.count(strand => not seen.has(Leg { strand, is_forward }))
+}
+
+proof fn seeing_leaves_fewer(strands: [Strand], seen: [Leg], more: [Leg], is_forward: Bool) {
+  claim 0 <= unseen(strands, seen + more, is_forward) <= unseen(strands, seen, is_forward)
+  claim every strand in strands {
+    if more.has(Leg { strand, is_forward }) and not seen.has(Leg { strand, is_forward }) {
+      unseen(strands, seen + more, is_forward) < unseen(strands, seen, is_forward)
+    }
+  }
 }
 
 // The strands that the snout has been along, with the latest last.

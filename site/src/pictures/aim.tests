@@ -6,7 +6,10 @@ import ./stage { Stage }
 fn can_hop_everywhere(day: Day, seed: Int, is_phone: Bool) -> Bool {
   tonight = Night(day, seed)
   frame = if is_phone { Stage.filling(390.0, 700.0) } else { Stage.filling(1280.0, 724.0) }
-  sky = Sky { stage: frame, perches: tonight.weaver.perches, time: 0.0 }
+  hops_reach_all(tonight, Sky { stage: frame, perches: tonight.weaver.perches, time: 0.0 })
+}
+
+fn hops_reach_all(tonight: Night, sky: Sky) -> Bool {
   var stops: List<Point> = [sky.place(:pillow)], done = 0
   while done < stops.size {
     for direction in [point(1.0, 0.0), point(-1.0, 0.0), point(0.0, 1.0), point(0.0, -1.0)] {
@@ -77,4 +80,20 @@ test "pointing at any part of a strand that shows picks a strand that's under th
         or any i in 0..=400 { (sky.curve(picked).at(F64(i) / 400.0) - at).length() < 4.5 }
     }
   }
+}
+
+test "the arrow keys can get to every strand later in the night too" (
+  day: Day,
+  seed: u8,
+  seconds: u8,
+  screen: Screen,
+) {
+  set_time_limit(120s)
+  var tonight = Night(day, seed)
+  for _ in 0..seconds % 72 {
+    tonight.advance(1000, none)
+    if seed % 2 == 0 and tonight.time % 7000 == 0 { _ = tonight.bite() }
+  }
+
+  expect hops_reach_all(tonight, sky_over(tonight, screen, F64(seconds)))
 }

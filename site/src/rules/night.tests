@@ -108,3 +108,28 @@ test "on any night, things and links keep growing, and none is still faint at si
   expect night.is_over() and night.web.wisps.is_empty()
   expect buds.size >= 2 and links.size >= 2
 }
+
+fn has_room_for_link(night: Night) -> Bool {
+  night.web.things.any(one => night.web.things.any(other => {
+    night.weaver.perch(one).is_beside(night.weaver.perch(other)) and not night.web.links(one, other)
+  }))
+}
+
+test "while two neighbors have no link, the next is never late, up to the last three seconds" (
+  day: Day,
+  seed: u16,
+  bite_gap: u8,
+) {
+  set_time_limit(120s)
+  var night = Night(day, seed), waiting_since = 0
+  for frame in 1..690 {
+    had_room = has_room_for_link(night)
+    night.advance(100, none)
+    has_sprouted = night.web.wisps.any(it => it.age == 0 and night.web.things.has(it.strand.to))
+    if has_sprouted or not had_room { waiting_since = night.time }
+
+    // A bud that is due goes first, and takes a frame.
+    expect night.time - waiting_since <= day.link_gap + 100 * night.web.buds().size
+    if frame % (Int(bite_gap) + 1) == 0 { _ = night.bite() }
+  }
+}

@@ -37,8 +37,8 @@ main.beside { grid-template: var(--picture-height) / var(--picture-width) minmax
 .panel .lead { font: 1.15rem / 1.4 var(--font-heading); }
 .panel .row > button { min-height: 46px; padding-inline: 18px; font-size: 1rem; }
 
-/* At night, toasts and the page's own notices stay above the warning and the Bite button. */
-body:has(.phase-dreaming) :is(.toasts, #notices) { translate: 0 -76px; }
+/* Toasts and the page's own notices stay above the warning and the Bite button. */
+.toasts, #notices { translate: 0 -76px; }
 
 dialog {
   --muted-foreground: var(--soft);

@@ -125,11 +125,14 @@ test "while two neighbors have no link, the next is never late, up to the last t
   for frame in 1..690 {
     had_room = has_room_for_link(night)
     night.advance(100, none)
-    has_sprouted = night.web.wisps.any(it => it.age == 0 and night.web.things.has(it.strand.to))
-    if has_sprouted or not had_room { waiting_since = night.time }
+    if night.web.wisps.first_where(it => it.age == 0) is some(new) {
+      // A bud that's due goes first, and takes a frame.
+      is_bud = not night.web.things.has(new.strand.to)
+      waiting_since = if is_bud { waiting_since + 100 } else { night.time }
+    }
 
-    // A bud that is due goes first, and takes a frame.
-    expect night.time - waiting_since <= day.link_gap + 100 * night.web.buds().size
+    if not had_room { waiting_since = night.time }
+    expect night.time - waiting_since <= day.link_gap
     if frame % (Int(bite_gap) + 1) == 0 { _ = night.bite() }
   }
 }

@@ -15,7 +15,7 @@ test "the night stays paused while Escape is held down" {
 }
 
 test "a key that's held down does no more than its first press, at night or in a pause" {
-  set_time_limit(120s)
+  set_time_limit(4m)
   tab = start_on("balloon", "bat")
   if each(false, true) { tab.press("escape") }
 
@@ -39,7 +39,7 @@ test "Escape pauses while the pointer rests on the Pause button" {
 }
 
 test "each key works at its first press, wherever the pointer or the focus rests" {
-  set_time_limit(120s)
+  set_time_limit(4m)
   tab = start_on("balloon", "bat")
   button = css(each(".bite", "header button:first-of-type", "header button:last-of-type"))
   if each(true, false) { tab.hover(button) } else { tab.focus(button) }

@@ -56,3 +56,19 @@ pub fn drawn_strands(tab: BrowserTab, kind: Str) -> List<(Text, Text)> {
 pub fn night_time(tab: BrowserTab) -> Int {
   tab.attribute(css("progress"), "value")?.to_int() else panic("the bar has no value")
 }
+
+// Starts a Monday before the snout has moved.
+pub fn start_monday(dream: Int) -> BrowserTab {
+  tab = open_quietly("/?night=monday&dream={dream}")
+  tab.click("Start Monday night")
+  tab
+}
+
+// Waits until the night's clock shows just this time, which has to fall on a frame.
+pub fn play_until(tab: BrowserTab, time: Int) {
+  for _ in 0..time / 50 + 20 {
+    if night_time(tab) < time { wait(50ms) }
+  }
+
+  expect night_time(tab) == time
+}

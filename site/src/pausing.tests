@@ -1,0 +1,55 @@
+// The night stands still in a pause, and for 0.35 seconds after one or after its start.
+import test_tabs { BrowserTab, css, wait }
+import ./helpers { drawn, drawn_strands, night_time, play_until, start_monday }
+
+with test_tabs
+
+fn nose(tab: BrowserTab) -> Text? { tab.attribute(css(".nose"), "transform") }
+
+test "a pause doesn't cost the bite that was about to be made" {
+  tab = start_monday(1)
+  play_until(tab, 2400)
+  tab.press("escape")
+  paused_at = nose(tab)
+  tab.click("Keep dreaming")
+  wait(300ms)
+  tab.press("space")
+  expect night_time(tab) == 2400 and nose(tab) == paused_at and drawn(tab, "eaten") == []
+  wait(100ms)
+  tab.press("space")
+  expect drawn(tab, "eaten") == ["storm"]
+}
+
+test "a night that's started by a double click is unbitten, and gets its full 72 seconds" {
+  set_time_limit(120s)
+  tab = start_monday(1)
+  strands = drawn_strands(tab, "strand")
+  wait(200ms)
+  tab.click("Bite")
+  wait(1s)
+  expect drawn_strands(tab, "strand") == strands
+  wait(71_140ms)
+  expect tab.count(css(".morning")) == 0
+
+  // That's 72.35 seconds and a frame.
+  wait(110ms)
+  expect tab.count(css(".morning")) == 1 and drawn(tab, "eaten") == []
+}
+
+test "each end of a pause gets the whole 0.35 seconds afresh" {
+  tab = start_monday(2)
+  play_until(tab, 1500)
+  [faint] = drawn_strands(tab, "wisp") else panic("one strand sprouts at 1.5 seconds")
+  play_until(tab, 3500)
+  tab.press("escape")
+  tab.click("Keep dreaming")
+  wait(200ms)
+  tab.press("escape")
+  tab.click("Keep dreaming")
+  wait(1340ms)
+  expect drawn_strands(tab, "wisp").has(faint)
+
+  // That's 1.35 seconds and a frame.
+  wait(110ms)
+  expect drawn_strands(tab, "strand").has(faint)
+}

@@ -1,6 +1,7 @@
 // The night stands still in a pause, and for 0.35 seconds after one or after its start.
 import test_tabs { BrowserTab, css, wait }
 import ./helpers { drawn, drawn_strands, night_time, play_until, start_monday }
+import ./rules/night { Night }
 
 with test_tabs
 
@@ -52,4 +53,54 @@ test "each end of a pause gets the whole 0.35 seconds afresh" {
   // That's 1.35 seconds and a frame.
   wait(110ms)
   expect drawn_strands(tab, "strand").has(faint)
+}
+
+// What's drawn of the clock, the snout, its mouthful and the web.
+fn sight(tab: BrowserTab) -> (Int, Text?, List<Int>) {
+  kinds = [".strand", ".wisp", ".thing", ".bud", ".slurped"]
+  (night_time(tab), nose(tab), kinds.map(kind => tab.count(css(kind))))
+}
+
+type Step = press | pause | leave | nothing
+
+test "whenever pauses and presses come, the night either stands still or takes a press" (
+  steps: List<(Step, u8)>,
+) {
+  set_time_limit(4m)
+  tab = start_monday(2)
+
+  // The twin is never paused, and gets only the presses that should count.
+  var twin = Night(:monday, 2), stopped = sight(tab), since_stop = 0
+  for (step, gap) in steps[..min(steps.size, 8)] {
+    waited = (Int(gap) % 8 + 1) * 100
+    wait(Duration.from_ms(waited))
+    since_stop += waited
+    if since_stop < 350 {
+      expect sight(tab) == stopped
+    } else {
+      // The clock has none of the time that it stood still, and is at most two frames behind.
+      expect 0 <= since_stop - 350 - (night_time(tab) - stopped.0) <= 200
+    }
+
+    while twin.time < night_time(tab) { twin.advance(100, none) }
+    match step {
+      :press => {
+        tab.press("space")
+        if since_stop >= 350 { _ = twin.bite() }
+      }
+      :pause | :leave => {
+        stopped = sight(tab)
+        if step == :pause { tab.press("escape") } else { tab.hide() }
+        wait(Duration.from_ms(gap))
+        if step == :leave { tab.show() }
+        tab.click("Keep dreaming")
+        since_stop = 0
+      }
+      :nothing => {}
+    }
+
+    lit = twin.touched().map(it => ("{it.from.noun}", "{it.to.noun}"))
+    expect drawn_strands(tab, "touched").first() == lit
+    expect tab.count(css(".strand")) == twin.web.strands.size
+  }
 }

@@ -98,7 +98,9 @@ test "the night keeps real time at any frame rate, but a long gap counts as a te
   (rate, expected) = each((144, 2000), (60, 2000), (24, 2000), (2, 400))
   tab = start_on("pillow", "kite")
   tab.set_frame_rate(rate)
-  wait(1s)
+
+  // This gets to a half second on the tab's clock, since a wait that ends between frames adds one.
+  wait(1100ms)
   before = night_time(tab)
   wait(2s)
 
@@ -121,7 +123,7 @@ test "a pause stops the clock, and the press that ends it doesn't bite" {
   expect tab.is_visible(role(:dialog, "Paused")) and tab.texts(css("[role=timer]")) == ["12:10"]
   expect tab.texts(css("dialog dt")).has("Firefly left")
   tab.press("space")
-  wait(1800ms)
+  wait(350ms + 1800ms)
   expect tab.texts(css("[role=timer]")) == ["12:20"] and tab.count(css(".strand")) == 11
 }
 
@@ -131,7 +133,7 @@ test "a faint strand doesn't get any older in a pause" {
   tab.press("escape")
   wait(10s)
   tab.click("Keep dreaming")
-  wait(2700ms)
+  wait(350ms + 2700ms)
   expect tab.count(css(".strand")) == 11
   wait(400ms)
   expect tab.count(css(".strand")) == 12

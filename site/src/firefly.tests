@@ -14,7 +14,7 @@ test "the firefly is under the pointer, and the snout goes straight to its stran
     .overlaps(tab.bounding_box(css(".thing[data-thing=bat] .bubble")))
 
   // It has set off toward the whale, so it has five strands to go along first, at 0.9 s each.
-  expect becomes_true(4600ms, () => tab.count(css(".touched.lured")) == 1)
+  expect becomes_true(350ms + 4600ms, () => tab.count(css(".touched.lured")) == 1)
 
   tab.point_at(css(".picture"), -600.0, -60.0)
   expect tab.count(css(".lured")) == 0

@@ -18,6 +18,9 @@ pub type Phase = bedtime | dreaming | paused | morning
 
 pub var phase = Phase.bedtime
 
+// The frames and the presses both go by this, so the snout never moves on while a press is ignored.
+live stands_still = @phase == :paused or (@phase == :dreaming and settle_in.running)
+
 // The address can name a dream, so that two people can try the same one.
 pub var seed = router.query("dream")?.to_int() else any_seed()
 pub var tonight = Night(first_day(), @seed)
@@ -76,7 +79,7 @@ pub fn bite() {
   // A press bites once at most.
   claim Night.bite.calls.size <= 1
 
-  if @phase != :dreaming or settle_in.running { return }
+  if @phase != :dreaming or @stands_still { return }
   :sniffing(leg, time) = @tonight.snout else return
   share = scene.share_along(leg, time, @tonight.day.pace)
   meal = @tonight.bite() else return
@@ -92,7 +95,7 @@ task pause_when_left {
 }
 
 task run_frames {
-  run while @phase != :paused
+  run while not @stands_still
 
   var last_frame = (await Window.next_frame()).floor()
   loop {

@@ -29,7 +29,7 @@ pub fn start_on(from: Str, to: Str) -> BrowserTab {
   tab = open_dream()
   await_snout(tab, from, to)
   tab.click("Start Monday night")
-  wait(400ms)
+  play_until(tab, 400)
   tab
 }
 
@@ -66,8 +66,8 @@ pub fn start_monday(dream: Int) -> BrowserTab {
 
 // Waits until the night's clock shows just this time, which has to fall on a frame.
 pub fn play_until(tab: BrowserTab, time: Int) {
-  for _ in 0..time / 50 + 20 {
-    if night_time(tab) < time { wait(50ms) }
+  for _ in 0..time / 100 + 10 {
+    if night_time(tab) < time { wait(100ms) }
   }
 
   expect night_time(tab) == time

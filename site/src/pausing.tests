@@ -72,6 +72,7 @@ test "whenever pauses and presses come, the night either stands still or takes a
   // The twin is never paused, and gets only the presses that should count.
   var twin = Night(:monday, 2), stopped = sight(tab), since_stop = 0
   for (step, gap) in steps[..min(steps.size, 8)] {
+    // These are whole frames, so that the page and its twin get the same ones.
     waited = (Int(gap) % 8 + 1) * 100
     wait(Duration.from_ms(waited))
     since_stop += waited
@@ -91,7 +92,7 @@ test "whenever pauses and presses come, the night either stands still or takes a
       :pause | :leave => {
         stopped = sight(tab)
         if step == :pause { tab.press("escape") } else { tab.hide() }
-        wait(Duration.from_ms(gap))
+        wait(Duration.from_ms(waited))
         if step == :leave { tab.show() }
         tab.click("Keep dreaming")
         since_stop = 0
@@ -103,4 +104,43 @@ test "whenever pauses and presses come, the night either stands still or takes a
     expect drawn_strands(tab, "touched").first() == lit
     expect tab.count(css(".strand")) == twin.web.strands.size
   }
+}
+
+test "presses count from just 0.35 seconds on, at any frame rate" {
+  tab = start_monday(1)
+  tab.set_frame_rate(each(2, 10, 144))
+  wait(349ms)
+  tab.press("space")
+  expect night_time(tab) == 0 and drawn(tab, "eaten") == []
+  wait(2ms)
+  tab.press("space")
+  expect drawn(tab, "eaten") == ["storm"]
+}
+
+test "a press that begins while the night stands still doesn't bite later" {
+  set_time_limit(120s)
+  tab = start_monday(1)
+  control = each("space", "enter", "Bite")
+  if control == "Bite" {
+    tab.hover(control)
+    tab.pointer_down()
+    wait(600ms)
+    tab.pointer_up()
+  } else {
+    tab.key_down(control)
+    wait(600ms)
+    tab.key_repeat(control)
+    tab.key_up(control)
+  }
+
+  expect night_time(tab) > 0 and drawn(tab, "hanging") == ["storm"]
+}
+
+test "the firefly and the sound switch work while the night stands still" {
+  set_time_limit(120s)
+  tab = start_monday(2)
+  tab.press("up")
+  tab.press("m")
+  expect drawn_strands(tab, "lured") == [("pillow", "whale")] and tab.is_visible("Turn sound off")
+  expect night_time(tab) == 0
 }

@@ -12,6 +12,24 @@ test "a press bites the strand that the snout is on, and the next must wait for 
   expect night.bite() is none
 }
 
+test "after a bite that frees nothing, the snout chews where it was heading, and goes on" {
+  (time, from, to, next) =
+    each((1600, Thing.whale, Thing.kite, Thing.pillow), (3000, :kite, :pillow, :staircase))
+  var night = Night(:monday, 2)
+  night.run_for(time)
+  expect night.snout is :sniffing(bitten, _) and bitten.start() == from and bitten.end() == to
+  expect night.bite() == [] and night.snout == :chewing(to, 0)
+  night.run_for(chew_time)
+  expect night.snout is :sniffing(leg, 0) and leg.start() == to and leg.end() == next
+}
+
+test "after a bite that frees what it was heading for, the snout chews at the other end" {
+  var night = Night(:monday, 1)
+  night.run_for(500)
+  expect night.snout.next_stop() == :storm
+  expect night.bite() == [:storm] and night.snout == :chewing(:pillow, 0)
+}
+
 test "the night ends at six, and then nothing can be bitten" (day: Day) {
   var night = Night(day, 1)
   night.run_for(71_900)

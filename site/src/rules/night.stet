@@ -128,6 +128,9 @@ pub fn Night.bite(edit self) -> List<Thing>? {
   claim @touched() is none
   claim if old @touched() is some(bitten) { @snout is :chewing(at, 0) and bitten.touches(at) }
 
+  // The snout turns back only if the thing that it was heading for is gone.
+  claim (@snout.next_stop() == old @snout.next_stop()) == @web.things.has(old @snout.next_stop())
+
   bitten = try @touched()
   meal = @web.bite(bitten)
   @snout = :chewing(if meal.has(bitten.from) { bitten.to } else { bitten.from }, 0)

@@ -132,8 +132,10 @@ pub fn Night.bite(edit self) -> List<Thing>? {
   claim (@snout.next_stop() == old @snout.next_stop()) == @web.things.has(old @snout.next_stop())
 
   bitten = try @touched()
+  ahead = @snout.next_stop()
+  behind = if ahead == bitten.to { bitten.from } else { bitten.to }
   meal = @web.bite(bitten)
-  @snout = :chewing(if meal.has(bitten.from) { bitten.to } else { bitten.from }, 0)
+  @snout = :chewing(if meal.has(ahead) { behind } else { ahead }, 0)
   meal
 }
 

@@ -57,9 +57,9 @@ fn idle_stars(day: Day, seed: Int) -> Int {
 
 test "a careful player can win every night, but finds Sunday harder than Monday" {
   set_time_limit(120s)
-  expect every seed in 0..5 { careful_stars(:monday, seed) == 5 }
+  expect every seed in 0..10 { careful_stars(:monday, seed) == 5 }
   expect Day.all.all(day => any seed in 0..5 { careful_stars(day, seed) == 5 })
-  expect any seed in 0..5 { careful_stars(:sunday, seed) < 5 }
+  expect any seed in 0..10 { careful_stars(:sunday, seed) < 5 }
 }
 
 test "neither doing nothing nor biting everything earns a star" {

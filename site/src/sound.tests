@@ -1,5 +1,5 @@
 import test_tabs { open_tab, wait }
-import ./helpers { await_snout, drawn }
+import ./helpers { await_snout, drawn, start_monday }
 
 with test_tabs
 
@@ -19,6 +19,18 @@ test "the sound stays off once it's turned off, and Space still bites after that
   expect tab.is_visible("Turn sound on")
   tab.press("m")
   expect tab.is_visible("Turn sound off")
+}
+
+test "M switches the sound once for each press in a pause, and the night stays paused" {
+  set_time_limit(120s)
+  tab = start_monday(2)
+  tab.press("escape")
+  tab.key_down("m")
+  tab.key_repeat("m")
+  tab.key_up("m")
+  expect tab.stored(:local, "muted") == "false" and tab.is_visible("Keep dreaming")
+  tab.press("m")
+  expect tab.stored(:local, "muted") == "true" and tab.is_visible("Keep dreaming")
 }
 
 test "a whole night plays with its sounds" {

@@ -40,6 +40,7 @@ await withChromium(async (open) => {
   const loudest = (from, to) => Math.max(...peaks.slice(from * 10, to * 10));
 
   assert.equal(loudest(0, 5), 0, "a night that starts with the sound off is silent");
+  assert.ok(loudest(5, 5.1) > 0.03 && loudest(50, 50.1) > 0.03, "turning the sound on is heard at once");
   assert.equal(loudest(32, 50), 0, "with the sound turned off, even a bite is silent");
   assert.ok(loudest(5, 15) > 0.03 && loudest(50, 70) > 0.03, "the snout's notes can be heard");
   assert.ok(loudest(15, 15.1) > 1.5 * loudest(5, 15), "a bite is heard at once, over those notes");

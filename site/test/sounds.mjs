@@ -1,5 +1,6 @@
 #!/usr/bin/env node
-// Records what a whole night plays, to check that it can be heard, and that off means silent.
+// Records what a whole night plays, to check that it can be heard, that off means silent, and that
+// the switch answers.
 import assert from "node:assert/strict";
 import { withChromium } from "./chromium.mjs";
 
@@ -33,7 +34,50 @@ async function record(steps) {
   return Array.from({ length: 760 }, (_, i) => Math.max(...samples.subarray((i * rate) / 10, ((i + 1) * rate) / 10)));
 }
 
-await withChromium(async (open) => {
+// Runs in the page. It uses the switch four times, with a key that's held down or else the button,
+// and gives the lengths of the notes that each press itself started.
+async function flick(moment, key) {
+  let notes = [];
+  window.OscillatorNode = class extends OscillatorNode {
+    start(time) {
+      super.start((this.startedAt = time));
+    }
+
+    stop(time) {
+      super.stop(time);
+      notes.push(time - this.startedAt);
+    }
+  };
+
+  document.querySelector(".panel .primary").click();
+  await giveFrame();
+  if (moment === "night") await new Promise((go) => setTimeout(go, 500));
+  if (moment === "pause") document.querySelector("[aria-label=Pause]").click();
+
+  const answers = [];
+  while (answers.length < 4) {
+    await giveFrame();
+    notes = [];
+    if (!key) document.querySelector("header button").click();
+    for (const repeat of key ? [false, true] : []) {
+      document.activeElement.dispatchEvent(new KeyboardEvent("keydown", { key, repeat, bubbles: true }));
+    }
+
+    answers.push([...notes]);
+  }
+
+  return answers;
+}
+
+async function checkSwitch(open, moment, key) {
+  const page = await open("/?night=monday&dream=2", [1280, 800]);
+  const answers = await page.run(flick, moment, key);
+  const counts = answers.map((notes) => notes.length);
+  assert.deepEqual(counts, [1, 0, 1, 0], `${key ?? "the button"} in the ${moment} plays a note for on, and none for off`);
+  assert.ok(answers.flat().every((length) => length < 0.5), "the note is short");
+}
+
+async function checkWholeNight(open) {
   const page = await open("/?night=monday&dream=2", [1280, 800]);
   const [sound, bite] = ["header button", ".bite"];
   const peaks = await page.run(record, { 5: sound, 15: bite, 30: sound, 40: bite, 50: sound });
@@ -46,4 +90,13 @@ await withChromium(async (open) => {
   assert.ok(loudest(15, 15.1) > 1.5 * loudest(5, 15), "a bite is heard at once, over those notes");
   assert.ok(loudest(72.5, 74) > 0.1, "the morning's tune can be heard");
   assert.ok(loudest(0, 76) < 1, "nothing is so loud that it distorts");
+}
+
+await withChromium(async (open) => {
+  for (const moment of ["start", "night", "pause"]) {
+    // With Caps Lock on, M is a capital. A pause covers the button.
+    for (const key of moment === "pause" ? ["m", "M"] : ["m", "M", null]) await checkSwitch(open, moment, key);
+  }
+
+  await checkWholeNight(open);
 });

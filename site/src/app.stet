@@ -10,13 +10,18 @@ import ./layout
 import ./morning { Morning }
 import ./pictures/scene { Scene }
 import ./rules/night
+import ./saved
 import ./screen
+import ./sound
 
 // Whatever handler or task is added later, the tapir bites only by way of game.bite.
 claim never uses night.Night.bite except [game.bite]
 
 // Only the picture, the keys and the Bite button call that, and never a frame or a timer.
 claim never uses game.bite except [press_picture, keys.press, BottomBar]
+
+// No control turns the sound on without its note.
+claim never uses saved.toggle_sound except [sound.toggle]
 
 view Page() {
   <main

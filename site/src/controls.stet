@@ -7,6 +7,7 @@ import ./keys { KeyList }
 import ./rules/tally { Tally }
 import ./rules/week
 import ./saved
+import ./sound
 
 pub view TopBar() {
   live eaten = Tally.of(game.tonight.web)
@@ -33,7 +34,7 @@ pub view TopBar() {
       class="icon ghost"
       aria-label={if saved.is_muted { "Turn sound on" } else { "Turn sound off" }}
       title="Sound (M)"
-      on.click={saved.toggle_sound()}
+      on.click={sound.toggle()}
     >
       <Icon name={if saved.is_muted { icons.volume_x } else { icons.volume_2 }}/>
     </button>
@@ -73,10 +74,12 @@ pub view BottomBar() {
 }
 
 pub view Paused() {
-  // The Escape that paused the night may still be down, and its repeats mustn't end the pause.
+  // A key never leaves a dialog, so the page's own handler doesn't hear it. The Escape that paused
+  // the night may still be down, and its repeats mustn't end the pause.
   <dialog.Dialog
     aria-label="Paused"
     on.close={game.play()}
+    on.keydown={keys.press(event)}
     on.keydown.escape={if event.repeat { event.prevent_default() }}
   >
     <h2>"The tapir holds its breath"</h2>

@@ -1,8 +1,8 @@
-// The keyboard, at bedtime and while a night is being played.
+// The keyboard, at bedtime, while a night is being played, and in a pause.
 import widgets/shortcuts { Command }
 import ./firefly
-import ./game
-import ./saved
+import ./game { Phase }
+import ./sound
 
 type Move = bite | left | right | up | down | dismiss | pause | mute
 
@@ -17,16 +17,23 @@ const steering: List<Command<Move>> = [
 const playing: List<Command<Move>> = [
   Command { id: :bite, label: "Bite", keys: "space" },
   Command { id: :pause, label: "Pause", keys: "escape" },
-  Command { id: :mute, label: "Sound on or off", keys: "m" },
 ]
 
-const listed = playing + steering
+const muting: List<Command<Move>> = [Command { id: :mute, label: "Sound on or off", keys: "m" }]
+
+const listed = playing + muting + steering
+
+table commands(phase: Phase) -> [Command<Move>] {
+  :bedtime  => steering
+  :dreaming => listed
+  :paused   => muting
+  :morning  => []
+}
 
 var listener = shortcuts.Listener()
 
 pub fn press(event: KeyEvent) {
-  if game.phase is :paused | :morning { return }
-  move = @listener.press(event, if game.phase == :bedtime { steering } else { listed }) else return
+  move = @listener.press(event, commands(game.phase)) else return
 
   // A key that's held down only goes on moving the firefly.
   if event.repeat and move is not :left | :right | :up | :down { return }
@@ -38,7 +45,7 @@ pub fn press(event: KeyEvent) {
     :down => firefly.hop(0.0, 1.0)
     :dismiss => firefly.dismiss()
     :pause => game.pause()
-    :mute => saved.toggle_sound()
+    :mute => sound.toggle()
   }
 }
 

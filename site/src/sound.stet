@@ -52,3 +52,9 @@ fn tone(note: Int, glide: Int = 0, delay: F64 = 0.0, length: F64 = 1.1, volume: 
 
 // Some browsers start sound only inside a handler, and most of the notes come from frames.
 pub fn begin() { tune([7, 4, 0], 0.0, 0.14) }
+
+// For the same reason, turning the sound on plays a note from that very press.
+pub fn toggle() {
+  saved.toggle_sound()
+  tone(7, length: 0.3)
+}

@@ -1,4 +1,4 @@
-import test_tabs { css, open_tab, wait }
+import test_tabs { BoundingBox, BrowserTab, css, open_tab, wait }
 import ./helpers { open_quietly }
 
 with test_tabs
@@ -38,4 +38,52 @@ test "no notice covers a button or the warning at night, in a window of any shap
         .any(it => it.overlaps(box))
     }
   }
+}
+
+fn is_within(box: BoundingBox, wide: Int, high: Int) -> Bool {
+  box.x >= 0.0
+    and box.x + box.width <= F64(wide)
+    and box.y >= 0.0
+    and box.y + box.height <= F64(high)
+}
+
+// The title, the stars, the two counts and the three buttons are on the screen, and uncovered.
+fn expect_verdict_in_sight(tab: BrowserTab, wide: Int, high: Int) {
+  boxes = tab.bounding_boxes(css(".morning h1, .verdict .stars, .verdict span, .morning button"))
+  expect boxes.size == 7 and not boxes[0].overlaps(tab.bounding_box(css("footer")))
+  for at, box in boxes {
+    expect is_within(box, wide, high) and not boxes[..at].any(it => it.overlaps(box))
+  }
+
+  expect not tab.overflows_horizontally(css("html, .morning, .morning button"))
+}
+
+// Scrolls down the story and back, and counts the lines, with the ending, that were seen whole.
+fn count_readable(tab: BrowserTab, wide: Int, high: Int) -> Int {
+  var seen = Set<Int>(), last_place: F64? = none
+  loop {
+    lines = tab.bounding_boxes(css("article li, .ending"))
+    if lines[0].y == last_place { break }
+    last_place = lines[0].y
+    covers = tab.bounding_boxes(css(".picture, .morning h1, footer"))
+    for at, line in lines {
+      if is_within(line, wide, high) and not covers.any(it => it.overlaps(line)) { seen.add(at) }
+    }
+
+    tab.scroll_by(css(".verdict"), 0.0, F64(high) / 4.0)
+  }
+
+  tab.scroll_by(css(".verdict"), 0.0, -10_000.0)
+  seen.size
+}
+
+test "on a phone, the morning shows how it went and how to go on, and all the story can be read" {
+  set_time_limit(4m)
+  (wide, high) = each((320, 568), (390, 664), (844, 390))
+  tab = open_quietly("/?night=friday&dream=42")
+  tab.resize(wide, high)
+  tab.click("Start Friday night")
+  wait(72_500ms)
+  expect_verdict_in_sight(tab, wide, high)
+  expect count_readable(tab, wide, high) == 16 + 1
 }

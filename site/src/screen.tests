@@ -87,3 +87,31 @@ test "on a phone, the morning shows how it went and how to go on, and all the st
   expect_verdict_in_sight(tab, wide, high)
   expect count_readable(tab, wide, high) == 16 + 1
 }
+
+// Phones either way up, the least windows on each side of `is_wide`, and larger ones.
+const windows: List<(Int, Int)> = [
+  (320, 568), (360, 568), (430, 568), (653, 568), (654, 568), (568, 320), (568, 270), (667, 375),
+  (932, 430), (768, 1024), (1280, 800),
+]
+
+test "with the longest titles and labels, the morning fits a window of any shape" {
+  set_time_limit(4m)
+  (address, longest) = each(
+    ("/?night=sunday&dream=77", "The paper boat and the wardrobe"),
+    ("/?night=tuesday&dream=1", "On to Wednesday"),
+  )
+  tab = open_quietly(address)
+
+  // Bedtime is scrolled to its end, as it is to choose a night.
+  tab.resize(320, 568)
+  tab.scroll_by(css(".panel h1"), 0.0, 10_000.0)
+  tab.press("enter")
+  wait(72_500ms)
+  expect tab.is_visible(longest)
+  for (wide, high) in windows {
+    tab.resize(wide, high)
+    wait(100ms)
+    expect_verdict_in_sight(tab, wide, high)
+    expect count_readable(tab, wide, high) == tab.count(css(".thing")) + 1
+  }
+}

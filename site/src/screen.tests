@@ -115,3 +115,20 @@ test "with the longest titles and labels, the morning fits a window of any shape
     expect count_readable(tab, wide, high) == tab.count(css(".thing")) + 1
   }
 }
+
+test "no notice covers the morning's stars, counts or buttons, in a window of any shape" {
+  set_time_limit(4m)
+  tab = open_quietly("/?dream=2")
+  tab.set_storage_full(true)
+  tab.click("Start Monday night")
+  wait(74s)
+  tab.click("Copy the story")
+  for (wide, high) in windows {
+    tab.resize(wide, high)
+    wait(300ms)
+    for notice in [css(".toast"), css("[role=alert]", showing: "couldn't be saved")] {
+      box = tab.bounding_box(notice)
+      expect is_within(box, wide, high) and not box.overlaps(tab.bounding_box(css("footer")))
+    }
+  }
+}

@@ -40,6 +40,10 @@ main.beside { grid-template: var(--picture-height) / var(--picture-width) minmax
 /* Toasts and the page's own notices stay above the warning and the Bite button. */
 .toasts, #notices { translate: 0 -76px; }
 
+/* In the morning they stay above the stars, and above the whole panel if it's below the picture. */
+.phase-morning .toasts, .phase-morning ~ #notices { translate: 0 -46dvh; }
+.phase-morning.beside .toasts, .phase-morning.beside ~ #notices { translate: 0 -124px; }
+
 dialog {
   --muted-foreground: var(--soft);
   --border: #463d8c;

@@ -81,3 +81,20 @@ test "each visit without a link draws another dream" {
   tab.reload()
   expect opening(tab) != first
 }
+
+test "the address names a dream until it's left, and the history gets no longer" {
+  set_time_limit(120s)
+  tab = open_quietly("/?earlier")
+  tab.visit("/?night=friday&dream=42")
+  tab.set_frame_rate(10)
+  sleep_through(tab)
+  wait(1s)
+  tab.click("Dream it again")
+  expect tab.address() == "/?night=friday&dream=42"
+  sleep_through(tab)
+  wait(1s)
+  tab.click("On to Saturday")
+  expect tab.address() == "/" and tab.is_focused("Start Saturday night")
+  tab.back()
+  expect tab.address() == "/?earlier"
+}

@@ -98,3 +98,25 @@ test "the address names a dream until it's left, and the history gets no longer"
   tab.back()
   expect tab.address() == "/?earlier"
 }
+
+test "every way to a new dream takes just the night and the dream from the address" {
+  set_time_limit(4m)
+  link = "/?from=mio&night=sunday&daydream=1&dream=7&night=monday#top"
+  tab = open_quietly("/?earlier")
+  tab.visit(link)
+  tab.set_frame_rate(10)
+  linked = opening(tab)
+  button = each("Monday", "Sunday", "Start a new week", "Dream it again", "Back to bedtime")
+  if button is "Start a new week" | "Dream it again" {
+    sleep_through(tab)
+    wait(1s)
+  } else if button == "Back to bedtime" {
+    tab.click("Start Sunday night")
+    tab.click("Pause")
+  }
+
+  tab.click(button)
+  expect tab.address() == if opening(tab) == linked { link } else { "/?from=mio&daydream=1#top" }
+  tab.back()
+  expect tab.address() == "/?earlier"
+}

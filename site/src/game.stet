@@ -1,4 +1,5 @@
 // The night that's being played, and all that changes it.
+import browser
 import router
 import ./captions
 import ./firefly
@@ -44,6 +45,16 @@ fn any_seed() -> Int { Random.below(1_000_000) }
 pub fn tuck_in(day: Day) {
   @seed = any_seed()
   prepare(day)
+  forget_link()
+}
+
+// Takes the night and the dream from the address, or a reload would go back to them.
+fn forget_link() {
+  address = URL(window.location.href)
+  names = ["night", "dream"]
+  if not names.any(name => address.search_params.has(name)) { return }
+  for name in names { address.search_params.delete(name) }
+  window.history.replace_state(window.history.state, "", url: address)
 }
 
 // Goes back to bedtime, with the same dream.

@@ -67,7 +67,8 @@ pub fn start_monday(dream: Int) -> BrowserTab {
 // Waits until the night's clock shows just this time, which has to fall on a frame.
 pub fn play_until(tab: BrowserTab, time: Int) {
   for _ in 0..time / 100 + 10 {
-    if night_time(tab) < time { wait(100ms) }
+    if night_time(tab) >= time { break }
+    wait(100ms)
   }
 
   expect night_time(tab) == time

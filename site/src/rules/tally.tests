@@ -60,6 +60,10 @@ test "a careful player can win every night, but finds Sunday harder than Monday"
   expect every seed in 0..10 { careful_stars(:monday, seed) == 5 }
   expect Day.all.all(day => any seed in 0..5 { careful_stars(day, seed) == 5 })
   expect any seed in 0..10 { careful_stars(:sunday, seed) < 5 }
+
+  // It misses five stars on at least one Sunday in five.
+  sundays = List.filled_by(500, seed => careful_stars(:sunday, seed))
+  expect 5 * sundays.count(stars => stars < 5) >= sundays.size
 }
 
 test "neither doing nothing nor biting everything earns a star" {

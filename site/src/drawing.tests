@@ -17,7 +17,7 @@ fn spot(tab: BrowserTab, selector: Str) -> Text {
 }
 
 fn place_of(tab: BrowserTab, noun: Str) -> Text {
-  spot(tab, if noun == "pillow" { "g:has(> .knot)" } else { "[data-thing='{noun}']" })
+  spot(tab, if noun == "pillow" { "g:has(> .bow)" } else { "[data-thing='{noun}']" })
 }
 
 fn runs_between(tab: BrowserTab, selector: Str, from: Str, to: Str) -> Bool {
@@ -64,7 +64,7 @@ test "as a night goes on, all that's in the web is drawn in its place, faint or 
     }
 
     for (from, to) in ends(wisps) {
-      for part in [".dots", ".thread"] {
+      for part in [".dots", ".tendril"] {
         selector = ".wisp{strand(from, to)} {part}"
         expect tab.is_visible(css(selector)) and runs_between(tab, selector, from, to)
       }
@@ -79,15 +79,15 @@ test "as a night goes on, all that's in the web is drawn in its place, faint or 
   expect wisps_seen.count(it => not it.touches(:pillow)) >= 5
 }
 
-test "a thread creeps along a faint strand, and doesn't get to the end while it's faint" {
+test "a tendril creeps along a faint strand, and doesn't get to the end while it's faint" {
   tab = start_on("pillow", "kite")
   wait(1200ms)
   [(from, to)] = drawn_strands(tab, "wisp") else panic("one strand sprouts at 1.5 seconds")
-  thread = css(".wisp{strand(from, to)} .thread")
+  tendril = css(".wisp{strand(from, to)} .tendril")
   var dashes = List<Text>()
   for _ in 0..3 {
-    dashes.push(tab.attribute(thread, "stroke-dasharray") else "")
-    expect tab.attribute(thread, "pathLength") == "1"
+    dashes.push(tab.attribute(tendril, "stroke-dasharray") else "")
+    expect tab.attribute(tendril, "pathLength") == "1"
     wait(1400ms)
   }
 

@@ -171,12 +171,12 @@ async function checkFaintness(open, size) {
   }
 }
 
-async function checkThread(open, size) {
+async function checkTendril(open, size) {
   const page = await open(dream, size);
   await startNight(page);
   await playUntil(page, "progress[value='4200']");
-  const middle = await pointsAlong(page, ".thread", 0.45, 0.65);
-  assert.ok((await standsOut(page, ".thread", middle)) >= 2, "the thread that shows a strand is about to hold can be seen");
+  const middle = await pointsAlong(page, ".tendril", 0.45, 0.65);
+  assert.ok((await standsOut(page, ".tendril", middle)) >= 2, "the tendril that shows a strand is about to hold can be seen");
 }
 
 async function checkBud(open, size) {
@@ -196,7 +196,7 @@ await withChromium(async (open) => {
     await checkNewStrand(open, size);
     await checkWholeNight(open, size);
     await checkFaintness(open, size);
-    await checkThread(open, size);
+    await checkTendril(open, size);
     await checkBud(open, size);
   }
 });

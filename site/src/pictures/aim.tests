@@ -54,7 +54,7 @@ fn sky_over(tonight: Night, screen: Screen, time: F64) -> Sky {
   Sky { stage: frame, perches: tonight.weaver.perches, time }
 }
 
-// Whether a bubble, or the knot on the pillow, hides this point of a strand.
+// Whether a bubble, or the bow on the pillow, hides this point of a strand.
 fn is_hidden(sky: Sky, strand: Strand, at: Point) -> Bool {
   [strand.from, strand.to].any(end => (sky.place(end) - at).length() < 51.0)
 }

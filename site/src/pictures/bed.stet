@@ -1,4 +1,4 @@
-// The bed, and the child in it. The dream is knotted to the top corner of the pillow.
+// The bed, and the child in it. The dream is tied to the top corner of the pillow.
 
 pub view Bed(is_awake: Bool, is_uneasy: Bool) {
   <g fill="#a9705b">

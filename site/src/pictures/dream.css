@@ -1,4 +1,4 @@
-path.strand, .wisp path, .knot {
+path.strand, .wisp path, .bow {
   fill: none;
   stroke: #f3dfae;
   stroke-width: 3.5;
@@ -11,7 +11,7 @@ path.strand.lured { stroke: #e4ff7a; stroke-width: 4.5; }
 /* Only an important color wins over an animation, such as the white flash of taking hold. */
 path.strand.touched { stroke: var(--stakes) !important; stroke-width: 7; }
 
-:global(.phase-morning) path.strand, :global(.phase-morning) .knot { stroke: #7a5390; }
+:global(.phase-morning) path.strand, :global(.phase-morning) .bow { stroke: #7a5390; }
 
 .ring { fill: none; stroke: var(--stakes); stroke-width: 4; stroke-linecap: round; stroke-dasharray: 9 11.25; animation: turn 9s linear infinite; }
 .thing .bubble { animation: arrive 0.5s; }
@@ -19,7 +19,7 @@ path.strand.touched { stroke: var(--stakes) !important; stroke-width: 7; }
 
 .wisp { opacity: 0.6; animation: fade-in 0.5s; }
 .wisp .dots { stroke: #b9d4ff; stroke-dasharray: 0 10; }
-.wisp .thread { stroke: #b9d4ff; stroke-width: 1.5; }
+.wisp .tendril { stroke: #b9d4ff; stroke-width: 1.5; }
 
 .bud { opacity: 0.33; animation: fade-in 0.5s; }
 .bud .bubble { scale: 0.7; }

@@ -22,7 +22,7 @@ pub view Dream(dream: Web, sky: Sky, touched: Strand?, lure: Strand?) {
 
   <g transform="translate({sky.place(:pillow).svg()})">
     <circle r="26" fill="url(#glow)"/>
-    <path class="knot" d="M 0 0 q -20 -14 -18 2 q 2 10 18 -2 q 20 -14 18 2 q -2 10 -18 -2"/>
+    <path class="bow" d="M 0 0 q -20 -14 -18 2 q 2 10 18 -2 q 20 -14 18 2 q -2 10 -18 -2"/>
   </g>
   for bud in dream.buds() {
     <g class="bud" data-thing={bud.noun} transform="translate({sky.place(bud).svg()})">
@@ -43,7 +43,7 @@ pub view Dream(dream: Web, sky: Sky, touched: Strand?, lure: Strand?) {
   }
 }
 
-// A thin thread creeps along the dots, and the strand holds when it gets to the end.
+// A thin tendril creeps along the dots, and the strand holds when it gets to the end.
 view FaintStrand(wisp: Wisp, sky: Sky) {
   live path = sky.curve(wisp.strand).svg()
   live grown = F64(wisp.age) / F64(web.faint_time)
@@ -51,7 +51,7 @@ view FaintStrand(wisp: Wisp, sky: Sky) {
   <g class="wisp" data-from={wisp.strand.from.noun} data-to={wisp.strand.to.noun}>
     <path class="dots" d={@path}/>
     <path
-      class="thread"
+      class="tendril"
       d={@path}
       pathLength="1"
       stroke-dasharray="{(0.2 + 0.6 * @grown).to_fixed(3)} 1"

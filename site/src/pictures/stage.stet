@@ -12,7 +12,8 @@ const least_height = 840.0
 // The scale is in screen pixels to a unit.
 pub data Stage { width: F64, height: F64, scale: F64 }
 
-const knot = Point { x: 0.0, y: -208.0 }
+// Where the dream is tied to the pillow.
+const bow = Point { x: 0.0, y: -208.0 }
 
 pub fn Stage.filling(pixels_wide: F64, pixels_high: F64) -> Stage {
   scale = max(min(pixels_wide / least_width, pixels_high / least_height), 0.1)
@@ -27,7 +28,7 @@ fn Stage.spacing(self) -> Point {
 
   // The top row stays clear of the clock and the buttons, whose size is in pixels.
   headroom = 60.0 + 56.0 / @scale
-  row_gap = min((@height + knot.y - headroom) / F64(perches.top_row), 210.0)
+  row_gap = min((@height + bow.y - headroom) / F64(perches.top_row), 210.0)
   point(column_gap, -row_gap)
 }
 
@@ -35,11 +36,11 @@ fn Stage.spacing(self) -> Point {
 pub data Spot { column: F64, row: F64 }
 
 pub fn Stage.spot_at(self, at: Point) -> Spot {
-  Spot { column: (at.x - knot.x) / @spacing().x, row: (at.y - knot.y) / @spacing().y }
+  Spot { column: (at.x - bow.x) / @spacing().x, row: (at.y - bow.y) / @spacing().y }
 }
 
 pub fn Stage.point_of(self, spot: Spot) -> Point {
-  knot + point(spot.column * @spacing().x, spot.row * @spacing().y)
+  bow + point(spot.column * @spacing().x, spot.row * @spacing().y)
 }
 
 pub fn Stage.place(self, perch: Perch) -> Point {
@@ -51,7 +52,7 @@ pub data Sky { stage: Stage, perches: Map<Thing, Perch>, time: F64 }
 
 pub fn Sky.place(self, thing: Thing) -> Point {
   perch = @perches.get(thing) else panic("a thing is given its perch when it buds")
-  if thing == :pillow { return knot }
+  if thing == :pillow { return bow }
 
   // Each thing sits a little off its perch, so that the web doesn't look ruled. In a narrow
   // window there's little room for that sideways.

@@ -1,4 +1,4 @@
-// Strands, and what it means for a thing to have a path along them to the pillow.
+// Strands, and what it means for a thing to have a path along them to the pillow, or to another.
 import ./things { Thing }
 
 // A strand grows from one thing to another, but it ties them both ways.
@@ -15,49 +15,51 @@ pub spec fn Strand.reversed(self) -> Strand { Strand { from: @to, to: @from } }
 // A path is the things that it stops at, however many there are.
 spec data Path { stops: List<Thing> }
 
-// It starts at the pillow, and each of its steps is along a strand.
-spec fn leads_to(strands: [Strand], stops: [Thing], end: Thing) -> Bool {
+// Each of its steps is along a strand.
+spec fn leads_to(strands: [Strand], stops: [Thing], start: Thing, end: Thing) -> Bool {
   stops.size > 0
-    and stops[0] == :pillow
+    and stops[0] == start
     and stops[stops.size - 1] == end
     and every i in 1..stops.size {
       any strand in strands { strand.joins(stops[i - 1], stops[i]) }
     }
 }
 
-pub spec fn has_path(strands: [Strand], thing: Thing) -> Bool {
-  any path: Path { leads_to(strands, path.stops, thing) }
+pub spec fn connects(strands: [Strand], start: Thing, end: Thing) -> Bool {
+  any path: Path { leads_to(strands, path.stops, start, end) }
 }
 
-pub proof fn pillow_has_path(strands: [Strand]) {
-  claim has_path(strands, :pillow)
+pub spec fn has_path(strands: [Strand], thing: Thing) -> Bool { connects(strands, :pillow, thing) }
 
-  prove leads_to(strands, Path { stops: [:pillow] }.stops, :pillow)
+pub proof fn path_starts(strands: [Strand], start: Thing) {
+  claim connects(strands, start, start)
+
+  prove leads_to(strands, Path { stops: [start] }.stops, start, start)
 }
 
 // A path to one end of a strand goes on to the other.
-pub proof fn path_goes_on(strands: [Strand], near: Thing, far: Thing) {
-  require has_path(strands, near) and any strand in strands { strand.joins(near, far) }
-  claim has_path(strands, far)
+pub proof fn path_goes_on(strands: [Strand], start: Thing, near: Thing, far: Thing) {
+  require connects(strands, start, near) and any strand in strands { strand.joins(near, far) }
+  claim connects(strands, start, far)
 
   prove every path: Path {
-    if leads_to(strands, path.stops, near) { has_path(strands, far) }
+    if leads_to(strands, path.stops, start, near) { connects(strands, start, far) }
   } by {
-    prove leads_to(strands, Path { stops: path.stops + [far] }.stops, far)
+    prove leads_to(strands, Path { stops: path.stops + [far] }.stops, start, far)
   }
 }
 
-// If no strand leads out of a group that has the pillow, then no path does.
-pub proof fn paths_stay_inside(strands: [Strand], group: [Thing]) {
-  require group.has(:pillow)
+// If no strand leads out of a group that has the start, then no path does.
+pub proof fn paths_stay_inside(strands: [Strand], start: Thing, group: [Thing]) {
+  require group.has(start)
   require every strand in strands { group.has(strand.from) == group.has(strand.to) }
   claim every thing: Thing {
-    if has_path(strands, thing) { group.has(thing) }
+    if connects(strands, start, thing) { group.has(thing) }
   }
 
   prove every thing: Thing {
     every path: Path {
-      if leads_to(strands, path.stops, thing) {
+      if leads_to(strands, path.stops, start, thing) {
         every i in 0..path.stops.size { group.has(path.stops[i]) }
       }
     }
@@ -82,16 +84,16 @@ proof fn fewer_outside(all: [Thing], group: [Thing], joiner: Thing) {
     == all.count(thing => not group.has(thing)) - all.count(thing => thing == joiner)
 }
 
-// The pillow, and everything that has a path to it.
-pub fn tied_things(strands: [Strand]) -> List<Thing> {
-  claim every thing: Thing { result.has(thing) == has_path(strands, thing) }
+// The start, and everything that has a path to it.
+pub fn tied_things(strands: [Strand], start: Thing = :pillow) -> List<Thing> {
+  claim every thing: Thing { result.has(thing) == connects(strands, start, thing) }
   claim terminates
 
-  proof pillow_has_path(strands)
-  var tied: List<Thing> = [:pillow]
+  proof path_starts(strands, start)
+  var tied: List<Thing> = [start]
   while strands.first_where(s => tied.has(s.from) != tied.has(s.to)) is some(way_out) {
     // Nothing joins without a path. The loop ends when no strand leads out, so none is missed.
-    invariant tied.has(:pillow) and every thing in tied { has_path(strands, thing) }
+    invariant tied.has(start) and every thing in tied { connects(strands, start, thing) }
     decreases count_outside(tied)
 
     (near, far) = if tied.has(way_out.from) {
@@ -100,14 +102,14 @@ pub fn tied_things(strands: [Strand]) -> List<Thing> {
       (way_out.to, way_out.from)
     }
 
-    proof path_goes_on(strands, near, far)
+    proof path_goes_on(strands, start, near, far)
 
     // Each pass brings in a thing that wasn't there, so the loop ends.
     proof joining_leaves_fewer(tied, far)
     tied.push(far)
   }
 
-  proof paths_stay_inside(strands, tied)
+  proof paths_stay_inside(strands, start, tied)
   tied
 }
 
@@ -121,17 +123,19 @@ pub proof fn paths_remain(before: [Strand], after: [Strand]) {
     if has_path(before, thing) { has_path(after, thing) }
   }
 
-  pillow_has_path(before)
-  pillow_has_path(after)
+  path_starts(before, :pillow)
+  path_starts(after, :pillow)
   prove every thing: Thing {
     every path: Path {
-      if leads_to(before, path.stops, thing) { has_path(after, thing) }
+      if leads_to(before, path.stops, :pillow, thing) { has_path(after, thing) }
     }
   } by {
     prove every i in 0..path.stops.size {
       has_path(before, path.stops[i]) and has_path(after, path.stops[i])
     } by {
-      if i > 0 { path_goes_on(before, path.stops[i - 1], path.stops[i]) }
+      if i > 0 {
+        path_goes_on(before, :pillow, path.stops[i - 1], path.stops[i])
+      }
     }
   }
 }
@@ -141,7 +145,7 @@ pub proof fn ends_agree(strands: [Strand]) {
   claim every strand in strands {
     has_path(strands, strand.from) == has_path(strands, strand.to)
   } by {
-    if has_path(strands, strand.from) { path_goes_on(strands, strand.from, strand.to) }
+    if has_path(strands, strand.from) { path_goes_on(strands, :pillow, strand.from, strand.to) }
   }
 }
 

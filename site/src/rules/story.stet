@@ -41,7 +41,7 @@ pub fn retell(dream: Web) -> List<Line> {
     lines.push(line)
   }
 
-  proof paths.paths_stay_inside(dream.strands, told)
+  proof paths.paths_stay_inside(dream.strands, :pillow, told)
   lines
 }
 

@@ -40,7 +40,7 @@ spec fn Web.copies(self, strand: Strand) -> Int {
 }
 
 pub fn Web.new() -> Web {
-  proof paths.pillow_has_path([])
+  proof paths.path_starts([], :pillow)
   Web { things: [:pillow], strands: [], wisps: [], swallowed: [] }
 }
 
@@ -135,7 +135,7 @@ fn Web.hold(edit self, strand: Strand) {
   if not @things.has(strand.to) { @things.push(strand.to) }
 
   proof paths.paths_remain(old @strands, @strands)
-  proof paths.path_goes_on(@strands, strand.from, strand.to)
+  proof paths.path_goes_on(@strands, :pillow, strand.from, strand.to)
 }
 
 pub fn without(strands: [Strand], bitten: Strand) -> List<Strand> {
@@ -204,7 +204,7 @@ pub fn Web.bite(edit self, bitten: Strand) -> List<Thing> {
   }
 
   spec cut = without(@strands, bitten)
-  proof paths.pillow_has_path(cut)
+  proof paths.path_starts(cut, :pillow)
   proof paths.ends_agree(cut)
 
   loose = @hanging_by(bitten)
@@ -214,10 +214,10 @@ pub fn Web.bite(edit self, bitten: Strand) -> List<Thing> {
   @swallowed.extend(loose)
 
   proof paths.paths_remain(cut, @strands)
-  proof paths.paths_stay_inside(@strands, @things)
+  proof paths.paths_stay_inside(@strands, :pillow, @things)
   prove not (loose.has(bitten.from) and loose.has(bitten.to)) by {
     if loose.has(bitten.from) and loose.has(bitten.to) {
-      paths.paths_stay_inside(old @strands, @things)
+      paths.paths_stay_inside(old @strands, :pillow, @things)
     }
   }
 

@@ -11,6 +11,7 @@
   --soft: #c9c2ee;
   --gold: #ffd98a;
   --rose: #ff9dbd;
+  --pink: #ff6ec7;
 }
 
 body { margin: 0; background: var(--deep); color: var(--cream); }

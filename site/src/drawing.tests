@@ -3,6 +3,7 @@ import test_tabs { BrowserTab, css, wait }
 import ./helpers {
   await_snout, drawn, drawn_strands, night_time, open_dream, open_quietly, start_on, strand,
 }
+import ./rules/knots
 import ./rules/night { Night }
 import ./rules/paths { Strand }
 import ./rules/things { Thing }
@@ -67,6 +68,18 @@ test "as a night goes on, all that's in the web is drawn in its place, faint or 
       for part in [".dots", ".tendril"] {
         selector = ".wisp{strand(from, to)} {part}"
         expect tab.is_visible(css(selector)) and runs_between(tab, selector, from, to)
+      }
+    }
+
+    tangles = knots.all_in(twin.web)
+    expect drawn_strands(tab, "thread") == ends(tangles.flat_map(it => copy it.threads))
+    expect tab.count(css("[data-worn-by]")) == tangles.sum(it => it.things.size)
+    for knot in tangles {
+      for thing in knot.things {
+        mark = "[data-worn-by='{thing.noun}']"
+        expect spot(tab, mark) == place_of(tab, thing.noun)
+        expect tab.texts(css(mark))
+          == [if thing.is_nightmare() { "{knot.threads.size}" } else { "" }]
       }
     }
 

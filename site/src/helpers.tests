@@ -39,6 +39,15 @@ pub fn drawn(tab: BrowserTab, kind: Str) -> List<Text> {
   nouns.filter(noun => tab.count(css(".{kind}[data-thing='{noun}']")) > 0).sorted()
 }
 
+// The things that wear a mark with just this text, in alphabetical order.
+pub fn wearing(tab: BrowserTab, text: Str) -> List<Text> {
+  drawn(tab, "thing").filter(noun => tab.texts(css("[data-worn-by='{noun}']")) == ["{text}"])
+}
+
+pub fn caught(tab: BrowserTab) -> List<Text> {
+  drawn(tab, "thing").filter(noun => tab.count(css("[data-worn-by='{noun}'] .padlock")) == 1)
+}
+
 // The two ends of each strand that's drawn with this class, in alphabetical order.
 pub fn drawn_strands(tab: BrowserTab, kind: Str) -> List<(Text, Text)> {
   var found = List<(Text, Text)>()
@@ -57,12 +66,14 @@ pub fn night_time(tab: BrowserTab) -> Int {
   tab.attribute(css("progress"), "value")?.to_int() else panic("the bar has no value")
 }
 
-// Starts a Monday before the snout has moved.
-pub fn start_monday(dream: Int) -> BrowserTab {
-  tab = open_quietly("/?night=monday&dream={dream}")
-  tab.click("Start Monday night")
+// Starts a night before the snout has moved.
+pub fn start_night(day: Str, dream: Int) -> BrowserTab {
+  tab = open_quietly("/?night={day.lower_ascii()}&dream={dream}")
+  tab.click("Start {day} night")
   tab
 }
+
+pub fn start_monday(dream: Int) -> BrowserTab { start_night("Monday", dream) }
 
 // Waits until the night's clock shows just this time, which has to fall on a frame.
 pub fn play_until(tab: BrowserTab, time: Int) {

@@ -7,8 +7,10 @@ path.strand, .wisp path, .bow {
 
 path.strand { animation: take-hold 0.6s; }
 path.strand.lured { stroke: #e4ff7a; stroke-width: 4.5; }
+.firelight { fill: none; stroke: #e4ff7a; stroke-width: 13; opacity: 0.55; }
 
 /* Only an important color wins over an animation, such as the white flash of taking hold. */
+path.strand.thread { stroke: var(--pink) !important; stroke-width: 5.5; }
 path.strand.touched { stroke: var(--stakes) !important; stroke-width: 7; }
 
 :global(.phase-morning) path.strand, :global(.phase-morning) .bow { stroke: #7a5390; }

@@ -1,17 +1,25 @@
 // The web that floats over the bed.
+import ../rules/knots { Knot }
 import ../rules/paths { Strand }
 import ../rules/web { Web, Wisp }
 import ./figure { Bubble }
 import ./stage { Sky }
 
 // The strand that the snout is touching is lit, and so is everything that hangs by it.
-pub view Dream(dream: Web, sky: Sky, touched: Strand?, lure: Strand?) {
+pub view Dream(dream: Web, tangles: [Knot], sky: Sky, touched: Strand?, lure: Strand?) {
   live hanging = touched.map(strand => dream.hanging_by(strand)) else []
+  live threads = tangles.flat_map(knot => copy knot.threads)
 
   for wisp in dream.wisps key wisp.strand { <FaintStrand wisp={wisp} sky={sky}/> }
+  // A thread stays pink under the firefly, whose light goes round it.
+  if lure is some(strand) and lure != touched and @threads.has(strand) {
+    <path class="firelight" d={sky.curve(strand).svg()}/>
+  }
+
   for strand in dream.strands key strand {
     <path
       class="strand"
+      class.thread={@threads.has(strand)}
       class.lured={strand == lure}
       class.touched={strand == touched}
       data-from={strand.from.noun}

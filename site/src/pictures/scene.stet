@@ -1,5 +1,6 @@
 // The whole picture, from the back to the front.
 import math { tau }
+import ../rules/knots { Knot }
 import ../rules/night { Night }
 import ../rules/paths { Strand }
 import ../rules/snout { Leg }
@@ -8,6 +9,7 @@ import ./bed { Bed }
 import ./curve { Point }
 import ./dream { Dream }
 import ./gulp { Gulp, Slurp, Snap }
+import ./marks { Marks }
 import ./room { Room }
 import ./stage { Sky }
 import ./tapir { Nose, Snout, Tapir }
@@ -19,6 +21,7 @@ pub view Scene(tonight: Night, sky: Sky, latest: Gulp?, lure: Strand?) {
     tapir.snout_line(snout_tip(tonight, sky, latest), sky.time)
   }
 
+  live tangles: List<Knot> = if tonight.is_over() { [] } else { knots.all_in(tonight.web) }
   live is_uneasy = tonight.web.things.any(thing => thing.is_nightmare())
 
   <Room stage={sky.stage} dawn={dawn(tonight)}/>
@@ -29,9 +32,10 @@ pub view Scene(tonight: Night, sky: Sky, latest: Gulp?, lure: Strand?) {
     is_content={tonight.is_over() or latest?.lump() is not none}
   />
   if latest is some(bite) { <Snap latest={bite} sky={sky}/> }
-  <Dream dream={tonight.web} sky={sky} touched={tonight.touched()} lure={lure}/>
+  <Dream dream={tonight.web} tangles={@tangles} sky={sky} touched={tonight.touched()} lure={lure}/>
   if latest is some(bite) { <Slurp latest={bite} sky={sky}/> }
   <Nose line={@line} size={if tonight.is_over() { 0.62 } else { 1.0 }}/>
+  <Marks tangles={@tangles} sky={sky}/>
 }
 
 // The sky pales through the last hour, as a warning, but stays dark enough to see faint strands.

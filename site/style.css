@@ -22,6 +22,7 @@ main.beside { grid-template: var(--picture-height) / var(--picture-width) minmax
 
 /* The strand under the snout, what hangs by it and the caption all show what a bite would do. */
 [data-stakes="nothing"] { --stakes: #f4f1ff; }
+[data-stakes="loosening"] { --stakes: #4da6ff; }
 [data-stakes="tasty"] { --stakes: #6df5d0; }
 [data-stakes="costly"] { --stakes: #ff8a4c; }
 

@@ -1,4 +1,5 @@
 // The words that are shown during the night.
+import ./rules/knots { Knot }
 import ./rules/things { Thing }
 import ./rules/week { hour_length }
 
@@ -24,30 +25,42 @@ fn listed(some_things: [Thing]) -> Text {
   }
 }
 
-// Whether a mouthful is empty, is all nightmares, or has a treat in it.
-pub type Stakes = nothing | tasty | costly
+// Whether a bite frees nothing, only loosens a knot, takes only nightmares, or takes a treat.
+pub type Stakes = nothing | loosening | tasty | costly
 
-pub fn stakes(mouthful: [Thing]) -> Stakes {
-  claim (result == :nothing) == mouthful.is_empty()
+pub fn stakes(mouthful: [Thing], loosened: Knot?) -> Stakes {
+  claim (result == :nothing) == (mouthful.is_empty() and loosened is none)
+  claim (result == :loosening) == (mouthful.is_empty() and loosened is not none)
 
-  // A player who bites only on green or white never loses a treat.
+  // A player who bites only on green, blue or white never loses a treat.
   claim (result == :costly) == any thing in mouthful { thing.mood != :frightening }
 
-  if mouthful.is_empty() { return :nothing }
+  if mouthful.is_empty() {
+    return if loosened is none { :nothing } else { :loosening }
+  }
+
   if mouthful.all(thing => thing.is_nightmare()) { :tasty } else { :costly }
 }
 
-pub fn warning(hanging: [Thing]) -> Text {
-  if hanging.is_empty() {
+fn threads(knot: Knot) -> Text { knot.threads.size.with_noun("thread", "threads") }
+
+pub fn warning(hanging: [Thing], loosened: Knot?) -> Text {
+  if loosened is some(knot) {
+    "A bite here would leave {listed(knot.things)} hanging by {threads(knot)}."
+  } else if hanging.is_empty() {
     "A bite here would free nothing."
   } else {
     "A bite here would take {listed(hanging)}."
   }
 }
 
-pub fn outcome(meal: [Thing]) -> Text {
-  match stakes(meal) {
-    :nothing => "Snip! Nothing came loose."
+pub fn outcome(meal: [Thing], loosened: Knot?) -> Text {
+  match stakes(meal, loosened) {
+    :nothing | :loosening => if loosened is some(knot) {
+      "Snip! {threads(knot)} to go."
+    } else {
+      "Snip! Nothing came loose."
+    }
     :tasty => "Slurp! Down went {listed(meal)}."
     :costly => "Oh no! Down went {listed(meal)}."
   }
@@ -56,7 +69,7 @@ pub fn outcome(meal: [Thing]) -> Text {
 expect [0, 1999, 2000, 12_000, 71_999, 72_050].map(clock)
   == ["12:00", "12:00", "12:10", "1:00", "5:50", "6:00"]
 
-expect warning([:wolf, :cake]) == "A bite here would take the wolf and the cake."
-expect warning([:wolf, :cake, :bat]) == "A bite here would take 2 nightmares and 1 treat."
-expect outcome([:wolf, :snake, :bat]) == "Slurp! Down went 3 nightmares."
-expect outcome([:wolf, :cake]) == "Oh no! Down went the wolf and the cake."
+expect warning([:wolf, :cake], none) == "A bite here would take the wolf and the cake."
+expect warning([:wolf, :cake, :bat], none) == "A bite here would take 2 nightmares and 1 treat."
+expect outcome([:wolf, :snake, :bat], none) == "Slurp! Down went 3 nightmares."
+expect outcome([:wolf, :cake], none) == "Oh no! Down went the wolf and the cake."

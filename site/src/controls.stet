@@ -50,13 +50,13 @@ pub view BottomBar() {
   <footer>
     <div class="caption">
       if game.hanging is some(things) {
-        <p>{captions.warning(things)}</p>
+        <p>{captions.warning(things, game.loosened)}</p>
       } else if @meal is none {
         <p>"The tapir waits for a new dream."</p>
       }
 
       <p role="status">
-        if @meal is some(things) { {captions.outcome(things)} }
+        if @meal is some(things) { {captions.outcome(things, game.loosened)} }
       </p>
     </div>
     // A click comes only when the button is let go, which is too late for a finger or a mouse. One

@@ -5,6 +5,7 @@ import ./captions
 import ./firefly
 import ./pictures/gulp { Gulp, gulp_time }
 import ./pictures/scene
+import ./rules/knots
 import ./rules/night { Night }
 import ./rules/tally { Tally }
 import ./rules/week { Day }
@@ -30,7 +31,16 @@ pub var latest_gulp: Gulp? = none
 
 // What a bite would swallow just now, unless there's nothing to bite.
 pub live hanging = @tonight.touched().map(strand => @tonight.web.hanging_by(strand))
-pub live stakes = captions.stakes(@hanging else @latest_gulp?.meal else [])
+
+// What a bite would leave of the knot that it loosens, or else what the one that's being chewed
+// left.
+pub live loosened = if @tonight.touched() is some(strand) {
+  knots.loosened_by(@tonight.web, strand)
+} else {
+  @latest_gulp?.loosened
+}
+
+pub live stakes = captions.stakes(@hanging else @latest_gulp?.meal else [], @loosened)
 
 // The seconds for which the dream has drifted, which only the pictures use.
 pub var drift = 0.0
@@ -93,9 +103,10 @@ pub fn bite() {
   if @phase != :dreaming or @stands_still { return }
   :sniffing(leg, time) = @tonight.snout else return
   share = scene.share_along(leg, time, @tonight.day.pace)
+  left = knots.loosened_by(@tonight.web, leg.strand)
   meal = @tonight.bite() else return
-  sound.bite(captions.stakes(meal))
-  @latest_gulp = Gulp { strand: leg.strand, share, meal }
+  sound.bite(captions.stakes(meal, left))
+  @latest_gulp = Gulp { strand: leg.strand, share, meal, loosened: left }
 }
 
 task pause_when_left {

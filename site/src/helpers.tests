@@ -61,6 +61,13 @@ pub fn drawn_strands(tab: BrowserTab, kind: Str) -> List<(Text, Text)> {
   found.sorted()
 }
 
+// The lit strand, what's at stake on it, and the words below the picture.
+pub fn warned(tab: BrowserTab) -> Text {
+  lit = drawn_strands(tab, "touched").map(((from, to)) => [from, to].sorted().join("–")).join("")
+  stakes = tab.attribute(css("main"), "data-stakes") else panic("the page has no stakes")
+  "{lit} {stakes}: {tab.texts(css(".caption p")).join(" ")}".trim()
+}
+
 // The milliseconds since midnight, as the bar under the clock shows them.
 pub fn night_time(tab: BrowserTab) -> Int {
   tab.attribute(css("progress"), "value")?.to_int() else panic("the bar has no value")

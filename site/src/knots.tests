@@ -1,6 +1,8 @@
 // What the page shows of the knots, in dreams that were worked out by hand.
 import test_tabs { css, wait }
-import ./helpers { caught, drawn, drawn_strands, open_quietly, play_until, start_night, wearing }
+import ./helpers {
+  caught, drawn, drawn_strands, open_quietly, play_until, start_night, warned, wearing,
+}
 
 with test_tabs
 
@@ -55,4 +57,42 @@ test "a caught treat wears a padlock and no number, until a strand that saves it
   play_until(tab, 4500)
   expect caught(tab) == [] and wearing(tab, "2").has("storm")
   expect drawn_strands(tab, "thread").has(("storm", "balloon"))
+}
+
+test "a thread that isn't the last is blue, and its bite says how many are left" {
+  tab = start_night("Friday", 42)
+  play_until(tab, 5800)
+  expect warned(tab)
+    == "cake–ghost loosening: A bite here would leave 4 nightmares hanging by 4 threads."
+  tab.press("space")
+  expect warned(tab) == "loosening: Snip! 4 threads to go."
+  play_until(tab, 7300)
+  expect warned(tab) == "bat–ghost nothing: A bite here would free nothing."
+  tab.press("space")
+  expect warned(tab) == "nothing: Snip! Nothing came loose."
+}
+
+test "the warning names a small knot's things" {
+  tab = start_night("Monday", 1)
+  play_until(tab, 9600)
+  expect warned(tab).ends_with("tasty: A bite here would take the snake and the spider.")
+  tab.press("space")
+  play_until(tab, 11_000)
+  expect warned(tab)
+    == "bat–teapot loosening: A bite here would leave the bat and the storm hanging by 1 thread."
+}
+
+test "the last thread of a knot with caught treats is orange, and takes them too" {
+  tab = start_night("Thursday", 8)
+  expect wearing(tab, "2") == ["bat"] and caught(tab) == ["kite", "whale"]
+  play_until(tab, 5500)
+  expect warned(tab)
+    == "bat–sandcastle loosening: "
+      + "A bite here would leave 1 nightmare and 2 treats hanging by 1 thread."
+  tab.press("space")
+  expect warned(tab) == "loosening: Snip! 1 thread to go."
+  play_until(tab, 7000)
+  expect warned(tab) == "bat–teapot costly: A bite here would take 1 nightmare and 2 treats."
+  tab.press("space")
+  expect drawn(tab, "eaten") == ["bat", "kite", "whale"]
 }

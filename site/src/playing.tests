@@ -1,7 +1,7 @@
 // Whole nights, in which each bite is judged by what was drawn just before it, as a player would.
 // Nothing here asks the rules what should happen.
 import test_tabs { BrowserTab, css, wait }
-import ./helpers { drawn, drawn_strands, night_time, open_quietly, start_on }
+import ./helpers { caught, drawn, drawn_strands, night_time, open_quietly, start_on }
 
 with test_tabs
 
@@ -56,8 +56,11 @@ fn try_bite(tab: BrowserTab, most: Int) -> List<Text>? {
   rest = drawn_strands(tab, "strand").filter(it => it != lit)
   tied = tied_by(rest)
   loose = things.filter(noun => not tied.has(noun))
+  safe =
+    tied_by((rest + [lit]).filter(((from, to)) => not [from, to].any(it => nightmares.has(it))))
+  is_thread = safe.has(lit.0) != safe.has(lit.1)
   stakes = if loose.is_empty() {
-    "nothing"
+    if is_thread { "loosening" } else { "nothing" }
   } else if loose.all(noun => nightmares.has(noun)) {
     "tasty"
   } else {
@@ -69,7 +72,20 @@ fn try_bite(tab: BrowserTab, most: Int) -> List<Text>? {
   expect tab.attribute(css("main"), "data-stakes") == stakes
   if loose.size > most { return none }
 
+  expect caught(tab) == things.filter(noun => not safe.has(noun) and not nightmares.has(noun))
+  expect drawn_strands(tab, "thread").has(lit) == is_thread
+  mark = css("[data-worn-by='{if safe.has(lit.0) { lit.1 } else { lit.0 }}']")
+  number = if is_thread { tab.texts(mark)[0].to_int() } else { none }
+
   tab.press("space")
+  if number is some(threads) {
+    expect loose.is_empty() == (threads > 1)
+    if threads > 1 {
+      expect tab.texts(mark) == ["{threads - 1}"]
+      expect tab.is_visible("Snip! {(threads - 1).with_noun("thread", "threads")} to go.")
+    }
+  }
+
   expect drawn(tab, "thing") == things.filter(noun => tied.has(noun))
   expect drawn_strands(tab, "strand") == rest.filter(((from, _)) => tied.has(from))
   expect drawn_strands(tab, "wisp")

@@ -18,7 +18,7 @@ pub fn sniff(thing: Thing) {
 
 pub fn bite(stakes: Stakes) {
   tone(7, glide: -30, length: 0.09, volume: 0.25)
-  if stakes == :nothing { return }
+  if stakes is :nothing | :loosening { return }
   tone(-17, glide: 22, delay: 0.1, length: 0.55)
   if stakes == :tasty { tune([7, 12, 16], 0.65, 0.09) } else { tune([-5, -6, -8], 0.65, 0.16) }
 }

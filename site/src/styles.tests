@@ -26,12 +26,14 @@ fn color_name(stakes: Str) -> Str {
   (red, green, blue) = (Int(color.red()), Int(color.green()), Int(color.blue()))
   if min(red, min(green, blue)) > 220 { return "white" }
   if green > 180 and green > red + 60 and green > blue + 20 { return "green" }
+  if blue > 200 and blue > green + 50 and blue > red + 100 { return "blue" }
   if red > 200 and red > green + 50 and green > blue + 30 { "orange" } else { "other" }
 }
 
-test "the lit strand is green for nightmares, orange for a treat, and white for nothing" {
+test "the lit strand is green for nightmares, orange for a treat, blue to loosen, or else white" {
   expect color_name("tasty") == "green"
   expect color_name("costly") == "orange"
+  expect color_name("loosening") == "blue"
   expect color_name("nothing") == "white"
   expect declared(dream_sheet, "path.strand.touched", "stroke") == "var(--stakes) !important"
 }

@@ -1,6 +1,7 @@
 #!/usr/bin/env node
 // Reads the screen's own pixels, to check what a player goes by: the color of the strand under the
-// snout, and that a faint strand can be seen and is faint. It uses the dream in src/helpers.tests.
+// snout, that threads are pink, and that a faint strand can be seen and is faint.
+// It mostly uses the dream in src/helpers.tests.
 import assert from "node:assert/strict";
 import { withChromium } from "./chromium.mjs";
 
@@ -11,6 +12,8 @@ function colorName([red, green, blue]) {
   if (Math.min(red, green, blue) > 220) return "white";
   if (green > 180 && green > red + 60 && green > blue + 20) return "green";
   if (red > 200 && red > green + 50 && green > blue + 30) return "orange";
+  if (blue > 200 && blue > green + 50 && blue > red + 100) return "blue";
+  if (red > 200 && red > green + 80 && blue > green + 50) return "pink";
   return "other";
 }
 
@@ -64,7 +67,7 @@ function pointsAlong(page, selector, from, to, age = 700) {
 // The names of the colors that cover at least a quarter of these points.
 async function colorsOf(page, points) {
   const names = (await page.colorsAt(points)).map(colorName);
-  return ["green", "orange", "white"].filter((name) => names.filter((it) => it === name).length >= names.length / 4);
+  return ["green", "orange", "white", "blue", "pink"].filter((name) => names.filter((it) => it === name).length >= names.length / 4);
 }
 
 // How much an element stands out at the best of these points, from what's there without it.
@@ -101,6 +104,26 @@ async function checkStakes(open, size) {
     const beyond = await pointsAlong(page, ".touched", 0.5, 0.65);
     assert.deepEqual(await colorsOf(page, beyond), [name], `the lured strand to the ${to}`);
   }
+}
+
+async function checkThreads(open, size) {
+  const page = await open("/?night=friday&dream=42", size);
+  const colorsAlong = async (line, age) => colorsOf(page, await pointsAlong(page, line, 0.45, 0.6, age));
+  const [thread, newThread] = [`.strand${strand("wardrobe", "cake")}`, `.strand${strand("cake", "ghost")}`];
+  assert.deepEqual(await colorsAlong(thread), ["pink"], "a thread at bedtime");
+  assert.deepEqual(await colorsAlong(`.strand${strand("ghost", "wardrobe")}`), [], "a strand inside a knot");
+
+  await startNight(page);
+  await playUntil(page, "progress[value='4400']");
+  assert.deepEqual(await colorsAlong(`.wisp${strand("cake", "ghost")} path`), [], "a faint strand to a knot");
+  await playUntil(page, newThread);
+  assert.deepEqual(await colorsAlong(newThread, 50), ["pink"], "a thread that has only just held");
+  await playUntil(page, `${newThread}.touched`);
+  assert.deepEqual(await colorsAlong(newThread), ["blue"], "a lit thread");
+
+  await page.pointAt((await pointsAlong(page, thread, 0.8, 0.8))[0]);
+  await playUntil(page, `${thread}.lured`);
+  assert.deepEqual(await colorsAlong(thread), ["pink"], "a thread that the firefly is on");
 }
 
 // A snout that has nothing left to go along sets off on the next strand the moment that it holds.
@@ -150,7 +173,7 @@ async function checkWholeNight(open, size) {
   const page = await open("/?night=sunday&dream=7", size);
   await startNight(page);
   const seen = (await page.run(warningColors)).map((it) => `${it.split(" ")[0]} is ${colorName(it.match(/\d+/g).map(Number))}`);
-  assert.deepEqual([...new Set(seen)].sort(), ["costly is orange", "nothing is white", "tasty is green"]);
+  assert.deepEqual([...new Set(seen)].sort(), ["costly is orange", "loosening is blue", "nothing is white", "tasty is green"]);
 }
 
 async function checkFaintness(open, size) {
@@ -193,6 +216,7 @@ async function checkBud(open, size) {
 await withChromium(async (open) => {
   for (const size of [[1280, 800], [390, 800]]) {
     await checkStakes(open, size);
+    await checkThreads(open, size);
     await checkNewStrand(open, size);
     await checkWholeNight(open, size);
     await checkFaintness(open, size);

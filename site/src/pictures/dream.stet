@@ -11,6 +11,7 @@ pub view Dream(dream: Web, tangles: [Knot], sky: Sky, touched: Strand?, lure: St
   live threads = tangles.flat_map(knot => copy knot.threads)
 
   for wisp in dream.wisps key wisp.strand { <FaintStrand wisp={wisp} sky={sky}/> }
+
   // A thread stays pink under the firefly, whose light goes round it.
   if lure is some(strand) and lure != touched and @threads.has(strand) {
     <path class="firelight" d={sky.curve(strand).svg()}/>

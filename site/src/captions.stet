@@ -9,6 +9,8 @@ pub fn clock(time: Int) -> Text {
   "{if hour == 0 { 12 } else { hour }}:{minute.zero_pad(2)}"
 }
 
+pub fn points(count: Int) -> Text { count.with_noun("point", "points") }
+
 // A long list would be gone before it could be read, so it's counted.
 fn listed(some_things: [Thing]) -> Text {
   match some_things {

@@ -4,7 +4,8 @@ header {
   display: flex;
   align-items: center;
   gap: clamp(0px, 2vw - 6px, 12px);
-  padding: 10px clamp(10px, 2vw, 24px);
+  min-height: 60px;
+  padding: 0 clamp(10px, 2vw, 24px);
   pointer-events: none;
 }
 
@@ -14,8 +15,9 @@ h1 { margin: 0; font-size: clamp(0.85rem, 4vw, 1.35rem); white-space: nowrap; }
 progress { display: block; width: clamp(6.5rem, 30vw, 14rem); height: 5px; margin-top: 4px; background: #352d75; }
 progress::-webkit-progress-bar { background: #352d75; }
 
-.score { display: grid; margin: 0 0 0 auto; font-size: clamp(0.7rem, 3vw, 0.9rem); white-space: nowrap; line-height: 1.3; text-align: end; color: var(--soft); }
+.score { display: grid; margin: 0 0 0 auto; font-size: clamp(0.7rem, 3vw, 0.9rem); white-space: nowrap; line-height: 1.15; text-align: end; color: var(--soft); }
 .lost { color: var(--rose); }
+.points { color: var(--gold); }
 
 footer {
   display: flex;

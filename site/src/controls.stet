@@ -28,6 +28,7 @@ pub view TopBar() {
       <span class.lost={@eaten.treats_eaten > 0}>
         {@eaten.treats_eaten.with_noun("treat", "treats")} " lost"
       </span>
+      <strong class="points">{captions.points(game.tonight.points)}</strong>
     </p>
     // These have titles, since one of Stet's tooltips would take the Escape that's meant to pause.
     <button

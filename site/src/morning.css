@@ -9,20 +9,20 @@ li svg { flex: none; width: 40px; height: 40px; border-radius: 50%; }
 li.nightmare { color: #a01a50; }
 .ending { margin: 14px 0 0; font-size: 1.1rem; font-style: italic; }
 
-footer { position: sticky; bottom: 0; display: grid; gap: 12px; padding: 14px var(--edge) 18px; background: #fbe9cd; }
+footer { position: sticky; bottom: 0; display: grid; gap: 8px; padding: 10px var(--edge) 14px; background: #fbe9cd; }
 button:not(.primary) { background: #fffaf0; color: #3d2c4d; }
 .morning .row > button { padding-inline: 14px; }
 fieldset { display: flex; gap: 8px; margin: 0; padding: 0; border: 0; }
 .verdict { display: flex; flex-wrap: wrap; align-items: center; gap: 4px 16px; }
-.verdict p { display: grid; margin: 0; font-size: 0.88rem; line-height: 1.35; }
+.verdict p { display: grid; margin: 0; font-size: 0.88rem; line-height: 1.18; }
 
 /* On a phone, the footer keeps to two rows, to leave room for the title and the story. */
 @container (width < 420px) {
   .morning > article { padding-top: 14px; }
   .morning h1 { font-size: 1.5rem; }
-  footer { grid-template-columns: 100%; gap: 8px; padding: 10px min(4cqi, var(--edge)); }
+  footer { grid-template-columns: 100%; gap: 6px; padding: 6px min(4cqi, var(--edge)) 10px; }
   .verdict, .morning .row { flex-wrap: nowrap; gap: 8px; }
-  .verdict p { flex: none; }
+  .verdict p { flex: none; font-size: 0.82rem; line-height: 1.12; }
   .morning .row > button { flex: auto; padding: 0 8px; font-size: 0.9rem; line-height: 1.15; white-space: normal; }
   .morning .row > button[data-tip] { flex: 0 0 44px; }
 }

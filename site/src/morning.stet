@@ -1,5 +1,6 @@
 // The panel in which Mio tells her dream.
 import icons { Icon }
+import ./captions
 import ./game
 import ./pictures/figure { Bubble }
 import ./rules/story
@@ -43,6 +44,7 @@ view Verdict() {
       <p>
         <span>"Nightmares: {@counts.nightmares_eaten} eaten, {@counts.nightmares_left} left"</span>
         <span>"Treats: {@counts.treats_left} kept, {@counts.treats_eaten} lost"</span>
+        <strong class="points">{captions.points(game.tonight.points)}</strong>
       </p>
     </div>
     <fieldset class="row" disabled={game.settle_in.running}>

@@ -116,7 +116,12 @@ test "all night, a bite takes the lit strand and just what the picture showed ha
     "{treats.with_noun("treat", "treats")} lost",
   ]
 
+  clean = meals.filter(meal => meal.all(noun => nightmares.has(noun)))
+  points = clean.sum(meal => Int(meal.size) * meal.size).with_noun("point", "points")
+  expect clean.any(meal => not meal.is_empty()) and tab.texts(css(".score .points")) == [points]
+
   wait(5s)
+  expect tab.texts(css(".verdict .points")) == [points]
   left = drawn(tab, "thing")
   expect not left.is_empty() and not left.any(noun => eaten.has(noun))
   expect tab.count(css("article li")) == left.size

@@ -47,10 +47,11 @@ fn is_within(box: BoundingBox, wide: Int, high: Int) -> Bool {
     and box.y + box.height <= F64(high)
 }
 
-// The title, the stars, the two counts and the three buttons are on the screen, and uncovered.
+// The title, the stars, the two counts, the points and the three buttons are on the screen, and
+// uncovered.
 fn expect_verdict_in_sight(tab: BrowserTab, wide: Int, high: Int) {
-  boxes = tab.bounding_boxes(css(".morning h1, .verdict .stars, .verdict span, .morning button"))
-  expect boxes.size == 7 and not boxes[0].overlaps(tab.bounding_box(css("footer")))
+  boxes = tab.bounding_boxes(css(".morning :is(h1, .stars, .verdict span, .points, button)"))
+  expect boxes.size == 8 and not boxes[0].overlaps(tab.bounding_box(css("footer")))
   for at, box in boxes {
     expect is_within(box, wide, high) and not boxes[..at].any(it => it.overlaps(box))
   }

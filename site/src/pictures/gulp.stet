@@ -2,8 +2,9 @@
 import ../rules/knots { Knot }
 import ../rules/night { chew_time }
 import ../rules/paths { Strand }
+import ../rules/tally
 import ../rules/things { Thing }
-import ./curve { Point }
+import ./curve { Point, point }
 import ./figure { Bubble }
 import ./stage { Sky }
 
@@ -68,5 +69,21 @@ pub view Slurp(latest: Gulp, sky: Sky) {
     >
       <Bubble thing={thing}/>
     </g>
+  }
+}
+
+// What the mouthful earned floats up from the bite, and fades.
+pub view Gain(latest: Gulp, sky: Sky) {
+  live points = tally.worth(latest.meal)
+  live at = latest.site(sky) + point(0.0, -20.0 - 30.0 * latest.progress(0, gulp_time))
+
+  if @points > 0 {
+    <text
+      class="gain"
+      transform="translate({@at.svg()})"
+      opacity={1.0 - latest.progress(chew_time, gulp_time)}
+    >
+      "+{@points}"
+    </text>
   }
 }

@@ -8,7 +8,7 @@ import ../rules/week
 import ./bed { Bed }
 import ./curve { Point }
 import ./dream { Dream }
-import ./gulp { Gulp, Slurp, Snap }
+import ./gulp { Gain, Gulp, Slurp, Snap }
 import ./marks { Marks }
 import ./room { Room }
 import ./stage { Sky }
@@ -36,6 +36,7 @@ pub view Scene(tonight: Night, sky: Sky, latest: Gulp?, lure: Strand?) {
   if latest is some(bite) { <Slurp latest={bite} sky={sky}/> }
   <Nose line={@line} size={if tonight.is_over() { 0.62 } else { 1.0 }}/>
   <Marks tangles={@tangles} sky={sky}/>
+  if latest is some(bite) { <Gain latest={bite} sky={sky}/> }
 }
 
 // The sky pales through the last hour, as a warning, but stays dark enough to see faint strands.

@@ -2,6 +2,7 @@
 import random { Rng }
 import ./paths { Strand }
 import ./snout { Leg, Trail }
+import ./tally
 import ./things { Thing }
 import ./weaver { Weaver }
 import ./web { Web, Wisp }
@@ -22,6 +23,7 @@ pub type Night {
   pub readonly weaver: Weaver,
   pub readonly snout: Snout,
   pub readonly time: Int,
+  pub readonly points: Int,
   trail: Trail,
   rng: Rng,
 }
@@ -87,6 +89,7 @@ pub fn Night.new(day: Day, seed: Int) -> Night {
     weaver,
     snout: :idle,
     time: 0,
+    points: 0,
     trail: Trail(),
     rng: random.stream(seed, 1),
   }
@@ -135,6 +138,7 @@ pub fn Night.bite(edit self) -> List<Thing>? {
   ahead = @snout.next_stop()
   behind = if ahead == bitten.to { bitten.from } else { bitten.to }
   meal = @web.bite(bitten)
+  @points += tally.worth(meal)
   @snout = :chewing(if meal.has(ahead) { behind } else { ahead }, 0)
   meal
 }

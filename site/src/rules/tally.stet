@@ -39,3 +39,8 @@ pub fn Tally.stars(self) -> Stars {
 
   max(0, most_stars - Int(@nightmares_left) - Int(@treats_eaten))
 }
+
+// The points that a mouthful earns.
+pub fn worth(meal: [Thing]) -> Int {
+  if meal.all(thing => thing.is_nightmare()) { Int(meal.size) * meal.size } else { 0 }
+}

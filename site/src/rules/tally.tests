@@ -16,6 +16,12 @@ test "the tally counts each kind of thing, but not the pillow or a bud" {
   expect tally.stars() == 2
 }
 
+test "nightmares alone earn their number times itself, and a treat spoils any mouthful" {
+  expect worth([]) == 0 and worth([:wolf]) == 1 and worth([:wolf, :bat]) == 4
+  expect worth(Thing.all.filter(thing => thing.is_nightmare())) == 81
+  expect worth([:cake]) == 0 and worth([:wolf, :bat, :cake]) == 0
+}
+
 // A strand that holds a nightmare to the good part of the dream, and can be bitten with no loss.
 fn worth_biting(dream: Web) -> List<Strand> {
   safe =

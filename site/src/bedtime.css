@@ -12,7 +12,8 @@ strong { color: var(--cream); }
 
 .week { --stars-width: 100%; }
 .week [role="group"] { display: grid; grid-template-columns: repeat(7, minmax(0, 1fr)); gap: 4px; }
-.week button { display: grid; gap: 5px; min-height: 48px; padding: 7px 3px; border: 1.5px solid transparent; border-radius: 10px; background: #272159; font-size: 0.85rem; text-align: center; }
+.week button { display: grid; align-content: start; gap: 5px; min-height: 48px; padding: 7px 3px; border: 1.5px solid transparent; border-radius: 10px; background: #272159; font-size: 0.85rem; text-align: center; }
+.week small { margin-inline: -3px; color: var(--gold); font-size: 0.72rem; line-height: 1; white-space: nowrap; }
 .week button:hover { background: #352d75; }
 .week button[aria-pressed="true"] { border-color: var(--gold); color: var(--gold); }
 .week p { margin: 8px 0 0; font-size: 0.8rem; color: var(--soft); }

@@ -1,7 +1,9 @@
 // The panel that's shown before a night starts.
+import ./captions
 import ./firefly { FireflyFigure }
 import ./game
 import ./pictures/figure { Bubble }
+import ./rules/tally { Stars }
 import ./rules/week { Day }
 import ./saved
 import ./stars { StarRow }
@@ -65,23 +67,26 @@ view Week() {
     <div role="group" aria-label="Choose a night">
       for day in Day.all {
         best = saved.best_nights.best(day)
+        points = saved.best_scores.best(day)
         <button
           class="plain"
-          aria-label={
-            if best is some(count) {
-              "{day.title}, best {count.with_noun("star", "stars")}"
-            } else {
-              "{day.title}"
-            }
-          }
+          aria-label={night_label(day, best, points)}
           aria-pressed={day == game.tonight.day}
           on.click={game.tuck_in(day)}
         >
           {day.title.first_bytes(3)}
           <StarRow count={best else 0}/>
+          if points > 0 { <small>{points.with_noun("pt", "pts")}</small> }
         </button>
       }
     </div>
     <p>"The week gets harder as it goes. Each nightmare left or treat eaten costs a star."</p>
   </div>
+}
+
+fn night_label(day: Day, stars: Stars?, points: Size) -> Text {
+  var bests = List<Text>()
+  if stars is some(count) { bests.push(count.with_noun("star", "stars")) }
+  if points > 0 { bests.push(captions.points(points)) }
+  if bests.is_empty() { day.title } else { "{day.title}, best {bests.join(" and ")}" }
 }

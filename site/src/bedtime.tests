@@ -9,7 +9,8 @@ test "a finished night is remembered, and the next visit starts on the night aft
   tab.press("space")
   wait(73s)
   tab.click("On to Tuesday")
-  expect tab.is_visible("Start Tuesday night") and tab.is_visible("Monday, best 1 star")
+  expect tab.is_visible("Start Tuesday night")
+    and tab.is_visible("Monday, best 1 star and 4 points")
   tab.visit("/")
   expect tab.is_visible("Start Tuesday night") and tab.count(css(".week .earned")) == 1
 }
@@ -25,9 +26,11 @@ test "nights that end together in several tabs are all remembered, each at its b
   wait(73s)
   expect better.is_visible(role(:img, "1 of 5 stars"))
   expect worse.is_visible(role(:img, "0 of 5 stars"))
+  expect better.is_visible("A new best!") and not other.is_visible("A new best!")
 
   other.visit("/")
-  expect other.is_visible("Monday, best 1 star") and other.is_visible("Friday, best 0 stars")
+  expect other.is_visible("Monday, best 1 star and 4 points")
+    and other.is_visible("Friday, best 0 stars")
   expect other.is_visible("Start Tuesday night")
 }
 
@@ -46,6 +49,7 @@ test "the address can name a night, and nonsense there or in storage is ignored"
   tab = open_tab("/?night=friday&dream=-9223372036854775808")
   expect tab.is_visible("Start Friday night")
   tab.store(:local, "diary", `{"entries": [{"day": "monday", "stars": 99}]}`)
+  tab.store(:local, "points", `{"bests": {"monday": -4}}`)
   tab.visit("/?night=caturday&dream=soon")
-  expect tab.is_visible("Start Monday night") and tab.count(css(".earned")) == 0
+  expect tab.is_visible("Start Monday night") and tab.count(css(".earned, .week small")) == 0
 }

@@ -29,6 +29,9 @@ pub var tonight = Night(first_day(), @seed)
 
 pub var latest_gulp: Gulp? = none
 
+// Whether the last night to reach morning beat its best points.
+pub var is_new_best = false
+
 // What a bite would swallow just now, unless there's nothing to bite.
 pub live hanging = @tonight.touched().map(strand => @tonight.web.hanging_by(strand))
 
@@ -152,7 +155,7 @@ fn wake() {
   @phase = :morning
   settle_in(900ms)
   sound.dawn()
-  saved.record(@tonight.day, Tally.of(@tonight.web).stars())
+  @is_new_best = saved.record(@tonight.day, Tally.of(@tonight.web).stars(), @tonight.points)
   @latest_gulp = none
   firefly.dismiss()
 }

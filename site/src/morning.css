@@ -15,6 +15,8 @@ button:not(.primary) { background: #fffaf0; color: #3d2c4d; }
 fieldset { display: flex; gap: 8px; margin: 0; padding: 0; border: 0; }
 .verdict { display: flex; flex-wrap: wrap; align-items: center; gap: 4px 16px; }
 .verdict p { display: grid; margin: 0; font-size: 0.88rem; line-height: 1.18; }
+.verdict strong { display: flex; gap: 8px; }
+.verdict mark { padding: 0 7px; border-radius: 8px; background: var(--gold); color: inherit; }
 
 /* On a phone, the footer keeps to two rows, to leave room for the title and the story. */
 @container (width < 420px) {

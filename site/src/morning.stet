@@ -44,7 +44,10 @@ view Verdict() {
       <p>
         <span>"Nightmares: {@counts.nightmares_eaten} eaten, {@counts.nightmares_left} left"</span>
         <span>"Treats: {@counts.treats_left} kept, {@counts.treats_eaten} lost"</span>
-        <strong class="points">{captions.points(game.tonight.points)}</strong>
+        <strong>
+          <b class="points">{captions.points(game.tonight.points)}</b>
+          if game.is_new_best { <mark>"A new best!"</mark> }
+        </strong>
       </p>
     </div>
     <fieldset class="row" disabled={game.settle_in.running}>

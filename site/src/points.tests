@@ -1,5 +1,5 @@
-import test_tabs { BrowserTab, css, wait }
-import ./helpers { drawn, play_until, start_night, warned, wearing }
+import test_tabs { BrowserTab, css, open_tab, wait }
+import ./helpers { drawn, play_until, start_monday, start_night, warned, wearing }
 
 with test_tabs
 
@@ -60,4 +60,89 @@ test "points last through a pause and into the morning, and the next try starts 
   tab.click("Dream it again")
   tab.click("Start Wednesday night")
   expect points(tab) == ["0 points"]
+}
+
+// A Monday's dream, and the times of its bites.
+data Script { dream: Int, bites: List<Int> }
+
+const three_and_14 = Script {
+  dream: 22,
+  bites: [9500, 11_500, 16_500, 18_000, 19_500, 24_000, 54_000, 56_000],
+}
+
+const five_and_8 = Script { dream: 1, bites: [2000, 6000, 7500, 34_000, 55_000] }
+const five_and_14 = Script { dream: 19, bites: [2000, 12_000, 67_000] }
+const sixteen = Script { dream: 98, bites: [3000, 7000] }
+
+// Plays in a new tab, up to the last bite.
+fn played(script: Script) -> BrowserTab {
+  tab = start_monday(script.dream)
+  for time in script.bites { bite_at(tab, time) }
+  tab
+}
+
+fn verdict(tab: BrowserTab) -> Text {
+  "{tab.name_of(css(".verdict .stars"))}, {tab.texts(css(".verdict strong > *")).join(" ")}"
+}
+
+// Monday's best stars and points, as a tab that's at bedtime shows them.
+fn mondays_best(tab: BrowserTab) -> (Int, List<Text>) {
+  (tab.count(css(".week button:first-child .earned")), tab.texts(css(".week small")))
+}
+
+const old_diary = `{"entries": [{"day": "monday", "stars": 4}]}`
+
+test "the best stars and the best points are each kept, from nights that reach morning" {
+  set_time_limit(4m)
+  home = open_tab("/")
+  home.store(:local, "diary", old_diary)
+  home.reload()
+  home.hide()
+  expect mondays_best(home) == (4, []) and home.is_visible("Monday, best 4 stars")
+
+  for (script, said, stars) in [
+    (three_and_14, "3 of 5 stars, 14 points A new best!", 4),
+    (five_and_8, "5 of 5 stars, 8 points", 5),
+    (five_and_14, "5 of 5 stars, 14 points", 5),
+  ] {
+    tab = played(script)
+    play_until(tab, 71_900)
+    wait(1100ms)
+    expect verdict(tab) == said
+    tab.click("Dream it again")
+    expect mondays_best(tab) == (stars, ["14 pts"]) and mondays_best(home) == (stars, ["14 pts"])
+    tab.close()
+  }
+
+  tab = played(sixteen)
+  expect points(tab)[0] == "16 points"
+  tab.press("escape")
+  tab.click("Back to bedtime")
+  tab.reload()
+  expect mondays_best(tab) == (5, ["14 pts"])
+    and tab.is_visible("Monday, best 5 stars and 14 points")
+}
+
+test "a night is judged against what other tabs saved while it was played, and lowers nothing" {
+  set_time_limit(4m)
+  scripts = each([three_and_14, five_and_8], [five_and_8, three_and_14])
+  tabs = scripts.map(script => start_monday(script.dream))
+  for time in scripts.flat_map(script => copy script.bites).sorted() {
+    for at, script in scripts {
+      if script.bites.has(time) { bite_at(tabs[at], time) }
+    }
+  }
+
+  wait(20s)
+  expect tabs.map(tab => tab.is_visible("A new best!")) == [true, scripts[1] == three_and_14]
+  expect mondays_best(open_tab("/")) == (5, ["14 pts"])
+}
+
+test "a tab from before there were points can save its stars, and the points stay" {
+  set_time_limit(120s)
+  tab = played(sixteen)
+  wait(66s)
+  tab.store(:local, "diary", old_diary)
+  tab.reload()
+  expect mondays_best(tab) == (4, ["16 pts"])
 }

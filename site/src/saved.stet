@@ -1,6 +1,6 @@
 // What the browser keeps from one visit to the next.
 import storage
-import ./rules/diary { Diary }
+import ./rules/diary { Diary, Scores }
 import ./rules/tally { Stars }
 import ./rules/week { Day }
 
@@ -8,7 +8,17 @@ live diary_slot = storage.slot("diary", Diary {})
 
 pub live best_nights = @diary_slot.value
 
-pub fn record(day: Day, stars: Stars) { @diary_slot.change(it => it.record(day, stars)) }
+// The points have a key of their own. A tab that's still open from before there were points would
+// drop them from the diary when it saved its stars.
+live scores_slot = storage.slot("points", Scores {})
+
+pub live best_scores = @scores_slot.value
+
+// Returns whether the points are a new best.
+pub fn record(day: Day, stars: Stars, points: Size) -> Bool {
+  @diary_slot.change(it => it.record(day, stars))
+  @scores_slot.change(it => it.record(day, points))
+}
 
 live muted_slot = storage.slot("muted", false)
 

@@ -32,6 +32,30 @@ pub fn Diary.record(edit self, day: Day, stars: Stars) {
 // The first night that hasn't been played, or Monday again once they all have.
 pub fn Diary.next_day(self) -> Day { Day.all.first_where(day => @best(day) is none) else :monday }
 
+// The most points that each night has earned.
+pub data Scores { bests: Map<Day, Size> = Map() }
+
+pub Scores is Json
+
+pub fn Scores.best(self, day: Day) -> Size { @bests.get(day) else 0 }
+
+// Returns whether it's a new best.
+pub fn Scores.record(edit self, day: Day, points: Size) -> Bool {
+  if points <= @best(day) { return false }
+  @bests[day] = points
+  true
+}
+
+test "points are a new best only if they beat all before them" (nights: List<(Day, u8)>, day: Day) {
+  var scores = Scores {}
+  for at, (played, points) in nights {
+    beats_all = points > 0 and nights[..at].all(it => it.0 != played or it.1 < points)
+    expect scores.record(played, points) == beats_all
+  }
+
+  expect scores.best(day) == (nights.filter(it => it.0 == day).map(it => it.1).max() else 0)
+}
+
 test "a worse night never replaces a better one" (nights: List<Entry>, day: Day) {
   var diary = Diary {}
   for night in nights { diary.record(night.day, night.stars) }

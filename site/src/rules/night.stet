@@ -23,7 +23,7 @@ pub type Night {
   pub readonly weaver: Weaver,
   pub readonly snout: Snout,
   pub readonly time: Int,
-  pub readonly points: Int,
+  pub readonly points: Size,
   trail: Trail,
   rng: Rng,
 }

@@ -1,6 +1,8 @@
-ul { display: grid; gap: 14px; padding: 4px 0; list-style: none; }
+ul { display: grid; gap: 10px; padding: 0; list-style: none; }
 li { display: flex; align-items: center; gap: 14px; margin: 0; }
 li svg { flex: none; width: 46px; height: 46px; border-radius: 50%; }
+li svg.marked { overflow: visible; }
+.gain { flex: 0 0 46px; color: var(--gold); font-size: 1.5rem; font-weight: 700; text-align: center; }
 li p { margin: 0; font-size: 0.93rem; line-height: 1.4; color: var(--soft); }
 strong { color: var(--cream); }
 

@@ -3,6 +3,7 @@ import ./captions
 import ./firefly { FireflyFigure }
 import ./game
 import ./pictures/figure { Bubble }
+import ./pictures/marks { Mark }
 import ./rules/tally { Stars }
 import ./rules/week { Day }
 import ./saved
@@ -19,8 +20,8 @@ pub view Bedtime() {
         "Start {game.tonight.day.title} night"
       </button>
     </div>
-    <Rules/>
     <Week/>
+    <Rules/>
   </section>
 }
 
@@ -49,6 +50,33 @@ view Rules() {
       <p>
         <strong>"New strands keep growing."</strong>
         " They’re faint for three seconds before they hold, so catch a nightmare while it hangs by one thread."
+      </p>
+    </li>
+    <li>
+      <svg class="marked" viewBox="-56 -70 112 112" aria-hidden="true">
+        <Bubble thing={:ghost}/>
+        <Mark thing={:ghost} threads={2}/>
+      </svg>
+      <p>
+        <strong>"Joined nightmares make a knot."</strong>
+        " Their number counts its pink threads. Bite on blue to cut one. The last frees the whole knot."
+      </p>
+    </li>
+    <li>
+      <svg class="marked" viewBox="-56 -70 112 112" aria-hidden="true">
+        <Bubble thing={:cake}/>
+        <Mark thing={:cake} threads={2}/>
+      </svg>
+      <p>
+        <strong>"A padlocked treat is caught"</strong>
+        " behind nightmares, and goes down with their knot."
+      </p>
+    </li>
+    <li>
+      <span class="gain" aria-hidden="true">"+9"</span>
+      <p>
+        <strong>"Big mouthfuls earn points:"</strong>
+        " 1 for one nightmare, 4 for two, 9 for three, but none if a treat goes too."
       </p>
     </li>
     <li>

@@ -3,6 +3,12 @@ import ./helpers { open_quietly, start_on }
 
 with test_tabs
 
+test "bedtime explains the numbers, blue, caught treats and points" {
+  tab = open_quietly("/")
+  expect tab.has_text(css(".panel ul"), each("number", "pink threads", "blue", "caught", "points"))
+  expect tab.count(css(".panel .tag")) == 1 and tab.count(css(".panel .padlock")) == 1
+}
+
 test "a finished night is remembered, and the next visit starts on the night after" {
   set_time_limit(120s)
   tab = start_on("balloon", "storm")
@@ -49,7 +55,7 @@ test "the address can name a night, and nonsense there or in storage is ignored"
   tab = open_tab("/?night=friday&dream=-9223372036854775808")
   expect tab.is_visible("Start Friday night")
   tab.store(:local, "diary", `{"entries": [{"day": "monday", "stars": 99}]}`)
-  tab.store(:local, "points", `{"bests": {"monday": -4}}`)
+  tab.store(:local, "points", `{"bests": [["monday", 4], ["tuesday", -4]]}`)
   tab.visit("/?night=caturday&dream=soon")
   expect tab.is_visible("Start Monday night") and tab.count(css(".earned, .week small")) == 0
 }

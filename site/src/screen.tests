@@ -103,7 +103,7 @@ test "with the longest titles and labels, the morning fits a window of any shape
   )
   tab = open_quietly(address)
 
-  // Bedtime is scrolled to its end, as it is to choose a night.
+  // Bedtime is scrolled to its end, as it is to read the rules.
   tab.resize(320, 568)
   tab.scroll_by(css(".panel h1"), 0.0, 10_000.0)
   tab.press("enter")

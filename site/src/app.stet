@@ -28,6 +28,7 @@ view Page() {
     class="phase-{game.phase.name}"
     data-stakes={game.stakes.name}
     class.beside={layout.has_panel and screen.is_wide}
+    class.sideways={not layout.has_panel and screen.is_low}
     style.--picture-width="{layout.pixels.0}px"
     style.--picture-height="{layout.pixels.1}px"
     on.keydown={keys.press(event)}

@@ -75,8 +75,8 @@ view Rules() {
     <li>
       <span class="gain" aria-hidden="true">"+9"</span>
       <p>
-        <strong>"Big mouthfuls earn points:"</strong>
-        " 1 for one nightmare, 4 for two, 9 for three, but none if a treat goes too."
+        <strong>"Big mouthfuls score:"</strong>
+        " 1, 4 or 9 points for 1, 2 or 3 nightmares, and none with a treat."
       </p>
     </li>
     <li>

@@ -34,5 +34,15 @@ footer {
 .bite { flex: none; width: clamp(7rem, 30vw, 10rem); height: 56px; border-radius: 28px; font-size: 1.25rem; touch-action: none; user-select: none; }
 .bite.busy { opacity: 0.45; }
 
+/* The longest warning has to fit the bar on the narrowest phones. */
+@media (width < 380px) {
+  footer { gap: 10px; padding-inline: 12px; }
+  .caption { font-size: 0.85rem; line-height: 1.2; }
+}
+
+/* Beside the picture, the bar is a column below the counts, with the button under the thumb. */
+:global(.sideways) footer { flex-direction: column; justify-content: end; padding: 60px 16px 16px; text-align: center; }
+:global(.sideways) .caption { flex: none; }
+
 .keys { margin-block: 14px 18px; }
 @media (pointer: coarse) { .keys :global(dl) { display: none; } }

@@ -1,5 +1,5 @@
 import test_tabs { BoundingBox, BrowserTab, css, open_tab, wait }
-import ./helpers { open_quietly }
+import ./helpers { open_quietly, play_until, start_night, wearing }
 
 with test_tabs
 
@@ -28,7 +28,7 @@ test "no notice covers a button or the warning at night, in a window of any shap
   tab.click("Copy the story")
   tab.press_in("On to Tuesday", "enter")
   tab.press_in("Start Tuesday night", "enter")
-  for (wide, high) in [(390, 800), (320, 568), (844, 390), (1280, 800)] {
+  for (wide, high) in [(390, 800), (320, 568), (844, 390), (568, 320), (1280, 800)] {
     tab.resize(wide, high)
     wait(400ms)
     for notice in [css(".toast"), css("[role=alert]", showing: "couldn't be saved")] {
@@ -86,6 +86,7 @@ test "on a phone, the morning shows how it went and how to go on, and all the st
   tab.click("Start Friday night")
   wait(72_500ms)
   expect_verdict_in_sight(tab, wide, high)
+  expect tab.count(css(".tag, .thread, .padlock")) == 0
   expect count_readable(tab, wide, high) == 16 + 1
 }
 
@@ -131,5 +132,62 @@ test "no notice covers the morning's stars, counts or buttons, in a window of an
       box = tab.bounding_box(notice)
       expect is_within(box, wide, high) and not box.overlaps(tab.bounding_box(css("footer")))
     }
+  }
+}
+
+// Each number is whole, and no mark, control or word lies over a thing's picture or over each
+// other.
+fn expect_nothing_covered(tab: BrowserTab, wide: Int, high: Int) {
+  figures = tab.bounding_boxes(css(".thing [data-figure]"))
+  covers = tab.bounding_boxes(
+    css(".picture :is(.tag, .padlock) rect, .clock, .score, header button, .caption, .bite")
+  )
+  for at, box in covers {
+    expect is_within(box, wide, high) and not (figures + covers[..at]).any(it => it.overlaps(box))
+  }
+
+  tags = tab.bounding_boxes(css(".picture .tag rect"))
+  for at, digits in tab.bounding_boxes(css(".picture .tag text")) {
+    expect digits.height >= 13.0 and digits.width < tags[at].width
+  }
+
+  expect not tab.overflows_horizontally(css("html"))
+}
+
+test "on a phone, Start is in sight, and the numbers can be read and cover nothing" {
+  set_time_limit(4m)
+  phones = [(320, 568), (390, 664), (844, 390)]
+  tab = open_quietly("/?night=friday&dream=42")
+  for (wide, high) in phones {
+    tab.resize(wide, high)
+    expect is_within(tab.bounding_box("Start Friday night"), wide, high)
+    expect_nothing_covered(tab, wide, high)
+  }
+
+  tab.press("enter")
+  wait(30s)
+  play_until(tab, 30_000)
+  expect wearing(tab, "7").size == 6
+  for (wide, high) in phones {
+    tab.resize(wide, high)
+    expect_nothing_covered(tab, wide, high)
+  }
+
+  expect tab.bounding_boxes(css(".thing .bubble > circle[stroke]")).all(it => it.width >= 38.0)
+}
+
+test "the widest numbers and the longest warning fit a window of any shape" {
+  set_time_limit(4m)
+  (dream, time, left) = each(
+    (21, 36_000, "7 nightmares hanging by 19 threads"),
+    (162, 16_000, "the wardrobe and the sandcastle hanging by 3 threads"),
+  )
+  tab = start_night("Sunday", dream)
+  wait(Duration.from_ms(time))
+  play_until(tab, time)
+  expect tab.is_visible("A bite here would leave {left}.")
+  for (wide, high) in windows + [(380, 664)] {
+    tab.resize(wide, high)
+    expect_nothing_covered(tab, wide, high)
   }
 }

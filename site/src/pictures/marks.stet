@@ -15,12 +15,14 @@ pub view Marks(tangles: [Knot], sky: Sky) {
 
 // It sits on top of the bubble, which is clear of the picture, and where no strand leaves.
 pub view Mark(thing: Thing, threads: Size) {
-  live width = if threads < 10 { 42 } else { 62 }
+  live width = if threads < 10 { 42 } else { 56 }
 
   if thing.is_nightmare() {
     <g class="tag" transform="translate(0 -62)">
       <rect x={-@width / 2} y="-21" width={@width} height="42" rx="21"/>
-      <text y="12.5">"{threads}"</text>
+      <text y="14" textLength={if threads < 10 { 22 } else { 38 }} lengthAdjust="spacingAndGlyphs">
+        "{threads}"
+      </text>
     </g>
   } else {
     <g class="padlock">

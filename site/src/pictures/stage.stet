@@ -10,14 +10,14 @@ const least_height = 840.0
 
 // The picture's origin is on the floor below the pillow, so everything in it has a negative y.
 // The scale is in screen pixels to a unit.
-pub data Stage { width: F64, height: F64, scale: F64 }
+pub data Stage { width: F64, height: F64, scale: F64, has_top_bar: Bool }
 
 // Where the dream is tied to the pillow.
 const bow = Point { x: 0.0, y: -208.0 }
 
-pub fn Stage.filling(pixels_wide: F64, pixels_high: F64) -> Stage {
+pub fn Stage.filling(pixels_wide: F64, pixels_high: F64, has_top_bar: Bool = true) -> Stage {
   scale = max(min(pixels_wide / least_width, pixels_high / least_height), 0.1)
-  Stage { width: pixels_wide / scale, height: pixels_high / scale, scale }
+  Stage { width: pixels_wide / scale, height: pixels_high / scale, scale, has_top_bar }
 }
 
 pub fn Stage.corner(self) -> Point { point(-@width / 2.0, -@height) }
@@ -26,8 +26,9 @@ pub fn Stage.corner(self) -> Point { point(-@width / 2.0, -@height) }
 fn Stage.spacing(self) -> Point {
   column_gap = min((@width / 2.0 - 66.0) / F64(perches.outer_column), 122.0)
 
-  // The top row stays clear of the clock and the buttons, whose size is in pixels.
-  headroom = 60.0 + 56.0 / @scale
+  // The top row has room for its numbers, clear of the clock and the buttons, whose size is in
+  // pixels.
+  headroom = 100.0 + if @has_top_bar { 56.0 / @scale } else { 0.0 }
   row_gap = min((@height + bow.y - headroom) / F64(perches.top_row), 210.0)
   point(column_gap, -row_gap)
 }

@@ -41,6 +41,14 @@ pub fn Scores.best(self, day: Day) -> Size { @bests.get(day) else 0 }
 
 // Returns whether it's a new best.
 pub fn Scores.record(edit self, day: Day, points: Size) -> Bool {
+  // A tie isn't a new best. The higher score is kept, and the other nights are left alone.
+  claim result == (points > old @best(day))
+  claim @best(day) == max(old @best(day), points)
+  claim every other: Day { other == day or @best(other) == (old self).best(other) }
+
+  // Whatever was saved is still there, and no lower.
+  claim every night, best in old @bests { @bests.get(night) is some(now) and now >= best }
+
   if points <= @best(day) { return false }
   @bests[day] = points
   true

@@ -37,8 +37,15 @@ pub type Night {
   claim every pub method except [bite] { nothing_holds_late(old self, self) }
   // Without a bite, nothing is cut and nothing is swallowed.
   claim every pub method except [bite] { nothing_is_lost(old @web, @web) }
+  // Points come only from a bite, and never go down.
+  claim every pub method except [bite] { @points == old @points }
+  claim every pub method { @points >= old @points }
+  // No night earns more than one mouthful of all the nightmares that it has eaten would.
+  claim @points <= nightmares_eaten(@web) * nightmares_eaten(@web)
   // A night keeps its pace, and its stars go to the day that was played.
   claim every pub method { @day == old @day }
+
+spec fn nightmares_eaten(dream: Web) -> Int { dream.swallowed.count(thing => thing.is_nightmare()) }
 
 spec fn nothing_is_lost(before: Web, after: Web) -> Bool {
   after.swallowed == before.swallowed
@@ -78,7 +85,7 @@ spec fn nothing_holds_late(before: Night, after: Night) -> Bool {
 
 pub fn Night.new(day: Day, seed: Int) -> Night {
   // It's midnight, nothing has been eaten, and all the strands already hold.
-  claim result.day == day and result.time == 0
+  claim result.day == day and result.time == 0 and result.points == 0
   claim result.web.wisps.is_empty() and result.web.swallowed.is_empty()
 
   var weaver = Weaver(day, seed)
@@ -116,6 +123,15 @@ pub fn Night.bite(edit self) -> List<Thing>? {
     (old @web).strands.has(bitten) and web.is_bite(old @web, bitten, meal, @web)
   }
 
+  // Nightmares alone earn their number times itself, and a mouthful with a treat earns nothing.
+  claim if result is some(meal) {
+    if any thing in meal { not thing.is_nightmare() } {
+      @points == old @points
+    } else {
+      @points == old @points + meal.size * meal.size
+    }
+  }
+
   // It takes no time, and a faint strand goes on as it was unless one of its ends is swallowed.
   claim @time == old @time
   claim if result is some(meal) {
@@ -139,8 +155,14 @@ pub fn Night.bite(edit self) -> List<Thing>? {
   behind = if ahead == bitten.to { bitten.from } else { bitten.to }
   meal = @web.bite(bitten)
   @points += tally.worth(meal)
+  proof squares_add_up(old nightmares_eaten(@web), meal.count(thing => thing.is_nightmare()))
   @snout = :chewing(if meal.has(ahead) { behind } else { ahead }, 0)
   meal
+}
+
+proof fn squares_add_up(one: Int, other: Int) {
+  require one >= 0 and other >= 0
+  claim one * one + other * other <= (one + other) * (one + other)
 }
 
 pub fn Night.advance(edit self, elapsed: u16, lure: Strand?) {

@@ -42,5 +42,8 @@ pub fn Tally.stars(self) -> Stars {
 
 // The points that a mouthful earns.
 pub fn worth(meal: [Thing]) -> Int {
+  spec nightmares = meal.count(thing => thing.is_nightmare())
+  claim result == if nightmares == meal.size { nightmares * nightmares } else { 0 }
+
   if meal.all(thing => thing.is_nightmare()) { Int(meal.size) * meal.size } else { 0 }
 }

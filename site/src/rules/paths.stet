@@ -141,12 +141,55 @@ pub proof fn paths_remain(before: [Strand], after: [Strand]) {
 }
 
 // A strand's ends both have a path, or neither does.
-pub proof fn ends_agree(strands: [Strand]) {
+pub proof fn ends_agree(strands: [Strand], start: Thing) {
   claim every strand in strands {
-    has_path(strands, strand.from) == has_path(strands, strand.to)
+    connects(strands, start, strand.from) == connects(strands, start, strand.to)
   } by {
-    if has_path(strands, strand.from) { path_goes_on(strands, :pillow, strand.from, strand.to) }
+    if connects(strands, start, strand.from) {
+      path_goes_on(strands, start, strand.from, strand.to)
+    }
+
+    if connects(strands, start, strand.to) { path_goes_on(strands, start, strand.to, strand.from) }
   }
+}
+
+// A path to a thing goes on to wherever some of the same strands lead from there.
+pub proof fn paths_join(strands: [Strand], start: Thing, via: Thing, onward: [Strand]) {
+  require connects(strands, start, via) and every strand in onward { strands.has(strand) }
+  claim every thing: Thing {
+    if connects(onward, via, thing) { connects(strands, start, thing) }
+  }
+
+  ends_agree(strands, start)
+  paths_stay_inside(onward, via, Thing.all.filter(it => connects(strands, start, it)))
+}
+
+// Two things with a path between them have paths to just the same things.
+pub proof fn reach_the_same(strands: [Strand], one: Thing, other: Thing) {
+  require connects(strands, one, other)
+  claim every thing: Thing {
+    connects(strands, one, thing) == connects(strands, other, thing)
+  }
+
+  path_starts(strands, other)
+  ends_agree(strands, other)
+  if not connects(strands, other, one) {
+    paths_stay_inside(strands, one, Thing.all.filter(it => not connects(strands, other, it)))
+  }
+
+  paths_join(strands, one, other, strands)
+  paths_join(strands, other, one, strands)
+}
+
+// The same strands make the same paths, however they're listed.
+pub proof fn same_paths(one: [Strand], other: [Strand], start: Thing) {
+  require every strand: Strand { one.has(strand) == other.has(strand) }
+  claim every thing: Thing { connects(one, start, thing) == connects(other, start, thing) }
+
+  path_starts(one, start)
+  path_starts(other, start)
+  paths_join(one, start, start, other)
+  paths_join(other, start, start, one)
 }
 
 // If some strand has a path, then a strand touches each thing that has one.

@@ -205,7 +205,7 @@ pub fn Web.bite(edit self, bitten: Strand) -> List<Thing> {
 
   spec cut = without(@strands, bitten)
   proof paths.path_starts(cut, :pillow)
-  proof paths.ends_agree(cut)
+  proof paths.ends_agree(cut, :pillow)
 
   loose = @hanging_by(bitten)
   @things.retain(thing => not loose.has(thing))

@@ -45,11 +45,6 @@ fn safe_things(dream: Web) -> List<Thing> {
   claim every thing: Thing { result.has(thing) == is_safe(dream, thing) }
   claim every thing in result { not thing.is_nightmare() }
 
-  proof paths.paths_stay_inside(
-    gentle_strands(dream),
-    :pillow,
-    Thing.all.filter(it => not it.is_nightmare()),
-  )
   tied_things(dream.strands.filter(it => not it.from.is_nightmare() and not it.to.is_nightmare()))
 }
 
@@ -68,9 +63,6 @@ fn knot_around(dream: Web, safe: [Thing], member: Thing) -> Knot {
   prove identical(inner, tangled_strands(dream))
   proof stays_tangled(dream, member)
   prove every thing: Thing { knot.things.has(thing) == joined.has(thing) }
-  prove every strand: Strand {
-    knot.threads.count(it => it == strand) <= dream.strands.count(it => it == strand) <= 1
-  }
 
   proof makes_a_knot(dream, member, knot)
   knot
@@ -170,8 +162,6 @@ pub proof fn number_tells_the_truth(
     stays_a_knot(before, knot, bitten, after, left)
     one_fewer(knot.threads, bitten)
     prove left.things.has(knot.things[0])
-    prove after.things.has(knot.things[0]) and not is_safe(after, knot.things[0])
-    prove all_in(after).count(it => it.things.has(knot.things[0])) == 1
     prove any later in all_in(after) { later.things.has(knot.things[0]) }
     prove every later in all_in(after) {
       if later.things.has(knot.things[0]) {
@@ -273,10 +263,11 @@ proof fn last_thread_frees(dream: Web, knot: Knot, bitten: Strand) {
   hangs_by_threads(dream, knot, bitten)
   paths.path_starts(gentle_strands(dream), :pillow)
   paths.ends_agree(cut, :pillow)
+
+  // With its only thread cut, nothing leads into the knot.
   prove every strand in knot.threads { strand == bitten }
   prove every strand in cut { knot.things.has(strand.from) == knot.things.has(strand.to) }
   paths.paths_stay_inside(cut, :pillow, Thing.all.filter(it => not knot.things.has(it)))
-  prove every thing in knot.things { not has_path(cut, thing) }
 
   // No strand at all leads out of the knot and what's left together, so they're the whole dream.
   spec both = Thing.all.filter(it => knot.things.has(it) or has_path(cut, it))
@@ -285,7 +276,6 @@ proof fn last_thread_frees(dream: Web, knot: Knot, bitten: Strand) {
   }
 
   prove both.has(bitten.from) and both.has(bitten.to)
-  prove every strand in cut { both.has(strand.from) == both.has(strand.to) }
   prove every strand in dream.strands { strand == bitten or cut.has(strand) }
   paths.paths_stay_inside(dream.strands, :pillow, both)
 }
@@ -323,11 +313,8 @@ proof fn stays_a_knot(before: Web, knot: Knot, bitten: Strand, after: Web, left:
     after.strands.has(strand) == (before.strands.has(strand) and strand != bitten)
   }
 
+  // A thread has a safe end, so it wasn't one of the strands that join the knot.
   prove is_safe(before, bitten.from) or is_safe(before, bitten.to)
-  prove every strand: Strand {
-    tangled_strands(before).has(strand) == tangled_strands(after).has(strand)
-  }
-
   prove every member in knot.things {
     every thing: Thing {
       knot.things.has(thing) == connects(tangled_strands(after), member, thing)

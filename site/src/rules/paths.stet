@@ -148,8 +148,6 @@ pub proof fn ends_agree(strands: [Strand], start: Thing) {
     if connects(strands, start, strand.from) {
       path_goes_on(strands, start, strand.from, strand.to)
     }
-
-    if connects(strands, start, strand.to) { path_goes_on(strands, start, strand.to, strand.from) }
   }
 }
 
@@ -185,11 +183,6 @@ pub proof fn reach_the_same(strands: [Strand], one: Thing, other: Thing) {
 pub proof fn same_paths(one: [Strand], other: [Strand], start: Thing) {
   require every strand: Strand { one.has(strand) == other.has(strand) }
   claim every thing: Thing { connects(one, start, thing) == connects(other, start, thing) }
-
-  path_starts(one, start)
-  path_starts(other, start)
-  paths_join(one, start, start, other)
-  paths_join(other, start, start, one)
 }
 
 // If some strand has a path, then a strand touches each thing that has one.

@@ -191,3 +191,18 @@ test "the widest numbers and the longest warning fit a window of any shape" {
     expect_nothing_covered(tab, wide, high)
   }
 }
+
+test "a new best fits the morning in a window of any shape, with one notice if it can't be saved" {
+  set_time_limit(4m)
+  tab = start_night("Wednesday", 2)
+  tab.set_storage_full(true)
+  play_until(tab, 2700)
+  tab.press("space")
+  wait(71s)
+  expect tab.count(css("[role=alert]", showing: "couldn't be saved")) == 1
+  for (wide, high) in windows {
+    tab.resize(wide, high)
+    expect_verdict_in_sight(tab, wide, high)
+    expect is_within(tab.bounding_box(css("mark", text: "A new best!")), wide, high)
+  }
+}

@@ -41,14 +41,16 @@ test "pointing three quarters of the way along a long strand picks it, and not a
   expect strand_near(sky, tonight.web.strands, sky.curve(long).at(0.75)) == long
 }
 
-// The picture's size in a desktop's window, and in a phone's either way up.
-type Screen = desktop | upright | sideways
+// The picture's size in a desktop's window, and in a phone's either way up, and at bedtime.
+type Screen = desktop | upright | sideways | beside_bar | bedtime
 
 fn sky_over(tonight: Night, screen: Screen, time: F64) -> Sky {
   frame = match screen {
     :desktop => Stage.filling(1280.0, 724.0)
     :upright => Stage.filling(390.0, 700.0)
     :sideways => Stage.filling(844.0, 314.0)
+    :beside_bar => Stage.filling(644.0, 390.0)
+    :bedtime => Stage.filling(820.0, 800.0, has_top_bar: false)
   }
 
   Sky { stage: frame, perches: tonight.weaver.perches, time }

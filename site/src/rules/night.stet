@@ -17,6 +17,9 @@ pub type Snout =
   // There's no strand at all, so it waits by the pillow for one to grow.
   | idle
 
+// A bite that landed: when by the night's clock, through which strand, and what it swallowed.
+pub data Bite { time: Int, strand: Strand, meal: List<Thing> }
+
 pub type Night {
   pub readonly day: Day,
   pub readonly web: Web,
@@ -24,6 +27,8 @@ pub type Night {
   pub readonly snout: Snout,
   pub readonly time: Int,
   pub readonly points: Size,
+  // Tonight's bites, with the latest last.
+  pub readonly bites: List<Bite>,
   trail: Trail,
   rng: Rng,
 }
@@ -97,6 +102,7 @@ pub fn Night.new(day: Day, seed: Int) -> Night {
     snout: :idle,
     time: 0,
     points: 0,
+    bites: [],
     trail: Trail(),
     rng: random.stream(seed, 1),
   }
@@ -155,6 +161,7 @@ pub fn Night.bite(edit self) -> List<Thing>? {
   behind = if ahead == bitten.to { bitten.from } else { bitten.to }
   meal = @web.bite(bitten)
   @points += tally.worth(meal)
+  @bites.push(Bite { time: @time, strand: bitten, meal })
   proof squares_add_up(old nightmares_eaten(@web), meal.count(thing => thing.is_nightmare()))
   @snout = :chewing(if meal.has(ahead) { behind } else { ahead }, 0)
   meal

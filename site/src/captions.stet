@@ -1,13 +1,6 @@
 // The words that are shown during the night.
 import ./rules/knots { Knot }
 import ./rules/things { Thing }
-import ./rules/week { hour_length }
-
-// The time on the bedroom clock, to the last ten minutes.
-pub fn clock(time: Int) -> Text {
-  (hour, minute) = (time / hour_length, time % hour_length * 6 / hour_length * 10)
-  "{if hour == 0 { 12 } else { hour }}:{minute.zero_pad(2)}"
-}
 
 pub fn points(count: Int) -> Text { count.with_noun("point", "points") }
 
@@ -67,9 +60,6 @@ pub fn outcome(meal: [Thing], loosened: Knot?) -> Text {
     :costly => "Oh no! Down went {listed(meal)}."
   }
 }
-
-expect [0, 1999, 2000, 12_000, 71_999, 72_050].map(clock)
-  == ["12:00", "12:00", "12:10", "1:00", "5:50", "6:00"]
 
 expect warning([:wolf, :cake], none) == "A bite here would take the wolf and the cake."
 expect warning([:wolf, :cake, :bat], none) == "A bite here would take 2 nightmares and 1 treat."

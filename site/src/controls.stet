@@ -15,7 +15,7 @@ pub view TopBar() {
   <header>
     <div class="clock">
       <h1>
-        {game.tonight.day.title} " " <span role="timer">{captions.clock(game.tonight.time)}</span>
+        {game.tonight.day.title} " " <span role="timer">{week.clock(game.tonight.time)}</span>
       </h1>
       <progress
         aria-label="Time until morning"

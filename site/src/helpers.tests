@@ -91,3 +91,8 @@ pub fn play_until(tab: BrowserTab, time: Int) {
 
   expect night_time(tab) == time
 }
+
+pub fn bite_at(tab: BrowserTab, time: Int) {
+  play_until(tab, time)
+  tab.press("space")
+}

@@ -7,6 +7,7 @@ ol { display: grid; gap: 6px; margin: 0; padding: 0; list-style: none; }
 li { display: flex; align-items: center; gap: 12px; margin: 0; font-size: 1.02rem; line-height: 1.22; animation: tell 0.5s backwards; }
 li svg { flex: none; width: 40px; height: 40px; border-radius: 50%; }
 li.nightmare { color: #a01a50; }
+.heard { margin: 14px 0 0; font-size: 1.02rem; line-height: 1.22; }
 .ending { margin: 14px 0 0; font-size: 1.1rem; font-style: italic; }
 
 footer { position: sticky; bottom: 0; display: grid; gap: 8px; padding: 10px var(--edge) 14px; background: #fbe9cd; }

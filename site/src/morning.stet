@@ -3,6 +3,7 @@ import icons { Icon }
 import ./captions
 import ./game
 import ./pictures/figure { Bubble }
+import ./rules/slurp
 import ./rules/story
 import ./rules/tally { Tally }
 import ./share
@@ -28,6 +29,10 @@ pub view Morning() {
           </li>
         }
       </ol>
+      if slurp.biggest(game.tonight) is some(heard) {
+        <p class="heard">{story.slurp_sentence(heard)}</p>
+      }
+
       <p class="ending">{story.ending(@lines)}</p>
     </article>
     <Verdict/>

@@ -1,15 +1,10 @@
 import test_tabs { BrowserTab, css, open_tab, wait }
-import ./helpers { drawn, play_until, start_monday, start_night, warned, wearing }
+import ./helpers { bite_at, drawn, play_until, start_monday, start_night, warned, wearing }
 
 with test_tabs
 
 // The total, and then any gain that shows in the picture.
 fn points(tab: BrowserTab) -> List<Text> { tab.texts(css(".points")) + tab.texts(css(".gain")) }
-
-fn bite_at(tab: BrowserTab, time: Int) {
-  play_until(tab, time)
-  tab.press("space")
-}
 
 test "a mouthful earns its size times itself, once, and the gain shows briefly" {
   tab = start_night("Monday", 1)

@@ -1,5 +1,5 @@
 import test_tabs { BoundingBox, BrowserTab, css, open_tab, wait }
-import ./helpers { open_quietly, play_until, start_night, wearing }
+import ./helpers { bite_at, open_quietly, play_until, start_night, wearing }
 
 with test_tabs
 
@@ -59,11 +59,12 @@ fn expect_verdict_in_sight(tab: BrowserTab, wide: Int, high: Int) {
   expect not tab.overflows_horizontally(css("html, .morning, .morning button"))
 }
 
-// Scrolls down the story and back, and counts the lines, with the ending, that were seen whole.
+// Scrolls down the story and back, and counts the lines, with any slurp and the ending, that were
+// seen whole.
 fn count_readable(tab: BrowserTab, wide: Int, high: Int) -> Int {
   var seen = Set<Int>(), last_place: F64? = none
   loop {
-    lines = tab.bounding_boxes(css("article li, .ending"))
+    lines = tab.bounding_boxes(css("article li, .heard, .ending"))
     if lines[0].y == last_place { break }
     last_place = lines[0].y
     covers = tab.bounding_boxes(css(".picture, .morning h1, footer"))
@@ -88,6 +89,21 @@ test "on a phone, the morning shows how it went and how to go on, and all the st
   expect_verdict_in_sight(tab, wide, high)
   expect tab.count(css(".tag, .thread, .padlock")) == 0
   expect count_readable(tab, wide, high) == 16 + 1
+}
+
+test "on a phone, the biggest slurp scrolls with the story, and can be read" {
+  set_time_limit(4m)
+  (wide, high) = each((320, 568), (390, 664), (844, 390))
+  tab = start_night("Wednesday", 2)
+  tab.resize(wide, high)
+  bite_at(tab, 2700)
+  wait(71s)
+  expect_verdict_in_sight(tab, wide, high)
+  expect count_readable(tab, wide, high) == 12 + 1 + 1
+
+  tab.scroll_by(css(".verdict"), 0.0, 10_000.0)
+  boxes = tab.bounding_boxes(css(".morning :is(.heard, .stars, .verdict span, .points, button)"))
+  expect boxes.size == 8 and boxes.all(box => is_within(box, wide, high))
 }
 
 // Phones either way up, the least windows on each side of `is_wide`, and larger ones.

@@ -2,6 +2,7 @@
 import browser
 import widgets/toasts
 import ./game
+import ./rules/slurp
 import ./rules/story
 
 pub action copy_story() {
@@ -9,7 +10,8 @@ pub action copy_story() {
 
   here = "{window.location.origin}{window.location.pathname}"
   link = "{here}?night={game.tonight.day.name}&dream={game.seed}"
-  if await Clipboard.write("{story.in_full(story.retell(game.tonight.web))}\n\n{link}") {
+  told = story.in_full(story.retell(game.tonight.web), slurp.biggest(game.tonight))
+  if await Clipboard.write("{told}\n\n{link}") {
     toasts.show("Copied, with a link to this dream.", kind: :success)
   } else {
     toasts.show("This browser wouldn’t copy it.", kind: :error)

@@ -1,8 +1,10 @@
 // What the child tells in the morning. The story follows the strands that are left, outward from
 // the pillow, so it can't come to anything that was swallowed.
 import ./paths { Strand }
+import ./slurp { Slurp }
 import ./things { Thing }
 import ./web { Web }
+import ./week
 import ./words
 
 // One step of the story, in which the child goes from one thing and finds another.
@@ -92,6 +94,17 @@ pub fn title(lines: [Line]) -> Text {
   "The {first.thing.noun} and the {last.thing.noun}"
 }
 
+pub fn slurp_sentence(heard: Slurp) -> Text {
+  place = if heard.landmark is some(thing) { ", just behind the {thing.noun}" } else { "" }
+  "At {week.clock(heard.time)} I heard a {loudness(heard.nightmares)} slurp{place}."
+}
+
+table loudness(nightmares: Size) -> Str {
+  1     => "little"
+  2..=3 => "big"
+  else  => "huge"
+}
+
 pub fn ending(lines: [Line]) -> Str {
   if lines.is_empty() { return "I didn’t dream of anything. It was very roomy." }
   match lines.count(line => line.thing.is_nightmare()) {
@@ -103,7 +116,8 @@ pub fn ending(lines: [Line]) -> Str {
   }
 }
 
-pub fn in_full(lines: [Line]) -> Text {
-  told = List.filled_by(lines.size, at => sentence(lines, at))
+pub fn in_full(lines: [Line], heard: Slurp?) -> Text {
+  var told = List.filled_by(lines.size, at => sentence(lines, at))
+  if heard is some(biggest) { told.push(slurp_sentence(biggest)) }
   "{title(lines)}\n\n{(told + ["{ending(lines)}"]).join(" ")}"
 }

@@ -1,4 +1,6 @@
 import ./helpers { strand, web_of }
+import ./night { Night }
+import ./week { Day }
 
 fn sentences(lines: [Line]) -> List<Text> { List.filled_by(lines.size, at => sentence(lines, at)) }
 
@@ -51,9 +53,36 @@ test "the whole text of a story names exactly the survivors" (steps: List<(u8, T
   }
 
   lines = retell(dream)
-  text = "pillow {in_full(lines)}"
+  text = "pillow {in_full(lines, none)}"
   expect named_in(text) == Thing.all.filter(thing => dream.things.has(thing))
   expect lines.size == dream.things.size - 1
+}
+
+test "the slurp is little for one nightmare, big for two or three, and huge for more" {
+  (nightmares, word) = each((1, "little"), (2, "big"), (3, "big"), (4, "huge"), (9, "huge"))
+  expect slurp_sentence(Slurp { time: 71_900, nightmares: Size(nightmares), landmark: :boat })
+    == "At 5:50 I heard a {word} slurp, just behind the paper boat."
+}
+
+test "a dream that was eaten whole still has its slurp" {
+  expect in_full([], Slurp { time: 1999, nightmares: 1, landmark: none })
+    == "Nothing at all\n\nAt 12:00 I heard a little slurp. {ending([])}"
+}
+
+test "a night's story tells of one slurp if it earned points, and still names only survivors" (
+  day: Day,
+  seed: u16,
+  waits: List<u8>,
+) {
+  set_time_limit(120s)
+  var tonight = Night(day, seed)
+  for tenths in waits[..min(waits.size, 12)] {
+    for _ in 0..Int(tenths) % 40 { tonight.advance(100, none) }
+    _ = tonight.bite()
+    text = in_full(retell(tonight.web), slurp.biggest(tonight))
+    expect text.words().list().count(word => word.starts_with("slurp")) == Int(tonight.points > 0)
+    expect named_in("pillow {text}") == Thing.all.filter(thing => tonight.web.things.has(thing))
+  }
 }
 
 test "a dream of nothing but a wolf wasn't nearly all lovely" {

@@ -33,4 +33,13 @@ claim every day: Day {
 pub const hour_length = 12_000
 pub const night_length = 6 * hour_length
 
+// The time on the bedroom clock, to the last ten minutes.
+pub fn clock(time: Int) -> Text {
+  (hour, minute) = (time / hour_length, time % hour_length * 6 / hour_length * 10)
+  "{if hour == 0 { 12 } else { hour }}:{minute.zero_pad(2)}"
+}
+
+expect [0, 1999, 2000, 12_000, 71_999, 72_050].map(clock)
+  == ["12:00", "12:00", "12:10", "1:00", "5:50", "6:00"]
+
 pub fn Day.next(self) -> Day? { Day.all.get(Int(self) + 1) }

@@ -19,3 +19,11 @@ strong { color: var(--cream); }
 .week button:hover { background: #352d75; }
 .week button[aria-pressed="true"] { border-color: var(--gold); color: var(--gold); }
 .week p { margin: 8px 0 0; font-size: 0.8rem; color: var(--soft); }
+
+/* On a laptop, the panel closes up so that the last rule is in sight too. */
+@media (width >= 1000px) and (height < 860px) {
+  section.panel { gap: 12px; padding: 14px 28px; }
+  section.panel h1 { font-size: 2.4rem; }
+  section.panel .lead { font-size: 1.05rem; line-height: 1.3; }
+  li p { line-height: 1.3; }
+}

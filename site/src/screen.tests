@@ -222,3 +222,26 @@ test "a new best fits the morning in a window of any shape, with one notice if i
     expect is_within(tab.bounding_box(css("mark", text: "A new best!")), wide, high)
   }
 }
+
+test "on a laptop, the whole of bedtime is in sight, with best points showing" {
+  set_time_limit(4m)
+  tab = start_night("Wednesday", 2)
+  bite_at(tab, 2700)
+  wait(71s)
+  tab.click("Dream it again")
+  expect tab.texts(css(".week small")) == ["16 pts"] and tab.count(css(".panel li")) == 6
+  for (wide, high) in [(1280, 800), (1366, 768)] {
+    tab.resize(wide, high)
+    wait(100ms)
+    parts = css(".panel :is(h1, .lead, button, .week p, li)")
+    boxes = tab.bounding_boxes(parts)
+    for at, box in boxes {
+      expect is_within(box, wide, high) and not boxes[..at].any(it => it.overlaps(box))
+    }
+
+    // There's nothing to scroll to.
+    tab.scroll_by(css(".panel h1"), 0.0, 10_000.0)
+    expect tab.bounding_boxes(parts) == boxes
+      and not tab.overflows_horizontally(css("html, .panel"))
+  }
+}

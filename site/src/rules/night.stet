@@ -20,6 +20,10 @@ pub type Snout =
 // A bite that landed: when by the night's clock, through which strand, and what it swallowed.
 pub data Bite { time: Int, strand: Strand, meal: List<Thing> }
 
+pub spec fn Bite.earned(self) -> Int {
+  if every thing in @meal { thing.is_nightmare() } { @meal.size * @meal.size } else { 0 }
+}
+
 pub type Night {
   pub readonly day: Day,
   pub readonly web: Web,
@@ -47,6 +51,16 @@ pub type Night {
   claim every pub method { @points >= old @points }
   // No night earns more than one mouthful of all the nightmares that it has eaten would.
   claim @points <= nightmares_eaten(@web) * nightmares_eaten(@web)
+  // Only a bite is remembered as one, and the bites account for all the points.
+  claim every pub method except [bite] { @bites == old @bites }
+  claim @points == @bites.sum(bite => bite.earned())
+  // What a bite swallowed is gone for good, and it was at just one end of the strand.
+  claim every bite in @bites {
+    every thing in bite.meal { @web.swallowed.has(thing) }
+  }
+  claim every bite in @bites {
+    bite.meal.is_empty() or bite.meal.has(bite.strand.from) != bite.meal.has(bite.strand.to)
+  }
   // A night keeps its pace, and its stars go to the day that was played.
   claim every pub method { @day == old @day }
 
@@ -92,6 +106,7 @@ pub fn Night.new(day: Day, seed: Int) -> Night {
   // It's midnight, nothing has been eaten, and all the strands already hold.
   claim result.day == day and result.time == 0 and result.points == 0
   claim result.web.wisps.is_empty() and result.web.swallowed.is_empty()
+  claim result.bites.is_empty()
 
   var weaver = Weaver(day, seed)
   dream = weaver.opening_web()
@@ -129,6 +144,11 @@ pub fn Night.bite(edit self) -> List<Thing>? {
     (old @web).strands.has(bitten) and web.is_bite(old @web, bitten, meal, @web)
   }
 
+  // It's remembered just as it happened, after those before it.
+  claim if old @touched() is some(bitten) and result is some(meal) {
+    @bites == old @bites + [Bite { time: @time, strand: bitten, meal }]
+  }
+
   // Nightmares alone earn their number times itself, and a mouthful with a treat earns nothing.
   claim if result is some(meal) {
     if any thing in meal { not thing.is_nightmare() } {
@@ -162,6 +182,7 @@ pub fn Night.bite(edit self) -> List<Thing>? {
   meal = @web.bite(bitten)
   @points += tally.worth(meal)
   @bites.push(Bite { time: @time, strand: bitten, meal })
+  proof web.an_end_goes(old @web, bitten, meal, @web)
   proof squares_add_up(old nightmares_eaten(@web), meal.count(thing => thing.is_nightmare()))
   @snout = :chewing(if meal.has(ahead) { behind } else { ahead }, 0)
   meal

@@ -185,6 +185,19 @@ spec fn cuts_just_one(before: Web, bitten: Strand, meal: [Thing], after: Web) ->
   }
 }
 
+// If a bite swallows anything, it swallows an end of the strand. Otherwise no strand would lead out
+// of what's left, and so no path could have reached the meal.
+pub proof fn an_end_goes(before: Web, bitten: Strand, meal: [Thing], after: Web) {
+  require is_bite(before, bitten, meal, after)
+  claim meal.is_empty() or meal.has(bitten.from) or meal.has(bitten.to)
+
+  if not meal.is_empty() and not meal.has(bitten.from) and not meal.has(bitten.to) {
+    paths.path_starts(after.strands, :pillow)
+    paths.paths_stay_inside(before.strands, :pillow, after.things)
+    prove not meal.has(meal[0])
+  }
+}
+
 // Returns what was swallowed.
 pub fn Web.bite(edit self, bitten: Strand) -> List<Thing> {
   claim is_bite(old self, bitten, result, self)

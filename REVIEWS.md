@@ -49,3 +49,49 @@ dream numbers, storage that's full, blocked or cut short, and Sunday on a proces
 - **Two nights that end at the same instant in two tabs lose one's stars and points,** as README.md
   says. That happened four times of four, and not with a tenth of a second between them. I had to make
   both tabs think that they had the focus, so a player is unlikely to meet it.
+
+## 2027-01-09, of 5fbb32e
+
+A second review, of what the one above left out: how the page meets a device and a browser. I found
+one more bug, which loses nothing that's saved. The code hasn't changed, so bugs 1 and 2 are still open.
+
+**Tried, and found right.** In Chromium, on the built site: two fingers at once, a long press on Bite,
+and double taps on Pause, "Dream it again" and "On to Thursday" at seven sizes. Keys after a click on
+the picture, the text or the pause's backdrop, and Esc eight times running. Windows from 568 by 270 to
+3440 by 1000, and reduced motion. A page brought back by Back after another tab had set a best, and
+storage cleared during a night. Fifteen nights in one tab, with no errors, and memory level at about
+4 MB. I didn't check the rules against a model again.
+
+### Bug 3: turning a phone upright puts the Bite button off the screen
+
+- **Input.** Use Chromium's phone emulation, with touch. That's `mobile: true` in
+  `Emulation.setDeviceMetricsOverride`. At 844 by 390, open `?night=friday&dream=42` and tap Start.
+  Then turn the phone upright, to 390 by 664.
+- **Right answer.** The game fits the screen, as it does on a phone that was upright all along: the
+  whole web, the warning, and the Bite button at 594 to 650 pixels down. README.md says that from 320
+  by 568 up the numbers are whole, and that touching a strand sends the firefly there.
+- **What it did.** The picture was drawn for a screen of 719 by 1225, and stayed so. The Bite button
+  was at 1149 pixels down, on a screen of 664. The warning, the bed and five of the eleven things were
+  out of sight or cut off. Swiping didn't scroll, and a finger has no other way to bite, so the night
+  ran on with no way to play it. A touch at (200, 250) put the firefly at (36, 250).
+- Pausing and going on didn't mend it, nor did pausing before the turn. The picture kept its wrong
+  width through the morning and the next bedtime. Turning the phone on its side again did mend it.
+- The button was off the screen at 412 by 783, 360 by 640 and 320 by 568 too, but not on a tablet.
+- A turn at bedtime spoils the night that follows as well. The clock and the Pause button were then
+  above the top of the screen, and the firefly landed 45 pixels to the left of the finger.
+- A desktop window that's resized in the same way is right. I had no real phone to try.
+
+### For the owner to decide
+
+- **A stylus bites when it's meant to steer.** On a tablet, bedtime says "Touch a strand to send it
+  there", and to bite with the Bite button. But a pen's tap anywhere on the picture bites the lit
+  strand, as a mouse's click does, and so could cost a treat.
+- **In a light high-contrast theme, the Pause and sound buttons can hardly be seen.** With forced
+  colors, they're black on the night sky.
+- **A night that's left for another page in the same tab comes back unpaused.** Go to another address
+  during a night, and then Back. No time is lost meanwhile, but there's no pause to come back to, as
+  there is after going to another tab.
+- **M doesn't switch the sound on a Russian keyboard layout,** where that key types "ь".
+- **Large text is cut off in places.** With the browser's font at 24 pixels, the warning's third line
+  runs off the bottom at 390 by 664. At 320 by 180, which is 1280 by 720 zoomed to 400%, the week's
+  days overlap and the morning's stars can't be seen. That's smaller than README.md promises.

@@ -1,5 +1,5 @@
-// Opens the built site in Chromium, for a script that needs the colors on the screen. A page test
-// can read only a canvas's.
+// Opens the built site in Chromium, for a script that needs what a page test can't give it, such as
+// the colors on the screen, or a phone's way of fitting a page.
 import { spawn } from "node:child_process";
 import { once } from "node:events";
 import { mkdtemp, readFile, rm } from "node:fs/promises";
@@ -60,8 +60,12 @@ function connect(browser) {
   };
 }
 
-async function openPage(command, address, [width, height]) {
-  const { targetId } = await command("Target.createTarget", { url: "about:blank" });
+export const sleep = (time) => new Promise((go) => setTimeout(go, time));
+
+// Each page has a storage of its own. A mobile one is a phone or a tablet, with a touch screen.
+async function openPage(command, address, size, { mobile = false } = {}) {
+  const { browserContextId } = await command("Target.createBrowserContext");
+  const { targetId } = await command("Target.createTarget", { url: "about:blank", browserContextId });
   const { sessionId } = await command("Target.attachToTarget", { targetId, flatten: true });
   const send = (method, params) => command(method, params, sessionId);
   const run = async (code, ...values) => {
@@ -71,8 +75,11 @@ async function openPage(command, address, [width, height]) {
     return reply.result.value;
   };
 
+  const resize = ([width, height]) => send("Emulation.setDeviceMetricsOverride", { width, height, deviceScaleFactor: 1, mobile });
+
   await send("Page.enable");
-  await send("Emulation.setDeviceMetricsOverride", { width, height, deviceScaleFactor: 1, mobile: false });
+  await resize(size);
+  await send("Emulation.setTouchEmulationEnabled", { enabled: mobile });
   await send("Emulation.setFocusEmulationEnabled", { enabled: true });
   await send("Page.addScriptToEvaluateOnNewDocument", { source: `(${takeOverFrames})()` });
   await send("Page.navigate", { url: address });
@@ -82,6 +89,13 @@ async function openPage(command, address, [width, height]) {
 
   return {
     run,
+    resize,
+    close: () => command("Target.disposeBrowserContext", { browserContextId }),
+    giveFrames: (count) => run(async (count) => { while (count-- > 0) await giveFrame(); }, count),
+    touch: async ([x, y]) => {
+      await send("Input.dispatchTouchEvent", { type: "touchStart", touchPoints: [{ x, y }] });
+      await send("Input.dispatchTouchEvent", { type: "touchEnd", touchPoints: [] });
+    },
     pointAt: ([x, y]) => send("Input.dispatchMouseEvent", { type: "mouseMoved", x, y }),
     colorsAt: async (points) => run(readColors, (await send("Page.captureScreenshot")).data, points),
   };
@@ -100,7 +114,7 @@ export async function withChromium(work) {
   const ended = once(browser, "exit");
   const command = connect(browser);
   try {
-    await work((path, size) => openPage(command, `http://127.0.0.1:${server.address().port}${path}`, size));
+    await work((path, ...device) => openPage(command, `http://127.0.0.1:${server.address().port}${path}`, ...device));
   } finally {
     await command("Browser.close").catch(() => browser.kill());
     await ended;

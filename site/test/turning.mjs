@@ -1,0 +1,59 @@
+#!/usr/bin/env node
+// Turns a phone, and compares its screen with that of one that was held that way all along. A page
+// test's window won't do, since only a phone zooms out to fit a page that's too wide for it.
+import assert from "node:assert/strict";
+import { sleep, withChromium } from "./chromium.mjs";
+
+const dream = "/?night=friday&dream=42";
+
+// Runs in the page. It gives the place on the screen of each match, with any animation at its end.
+function boxesOf(selector) {
+  for (const animation of document.getAnimations()) animation.cancel();
+  const { offsetLeft, offsetTop, scale } = visualViewport;
+  return [...document.querySelectorAll(selector)].map((element) => {
+    const { left, top, right, bottom } = element.getBoundingClientRect();
+    return [left - offsetLeft, top - offsetTop, right - offsetLeft, bottom - offsetTop].map((it) => Math.round(it * scale));
+  });
+}
+
+async function turn(page, size) {
+  await page.resize(size);
+  await sleep(200);
+}
+
+async function press(page, selector) {
+  await page.run((it) => document.querySelector(it).click(), selector);
+}
+
+// The night stands still for a moment, by the real clock, and its first frame takes no time.
+async function playSecond(page, button) {
+  await press(page, button);
+  await sleep(500);
+  await page.giveFrames(11);
+}
+
+async function checkTouch(page, [x, y]) {
+  await page.touch([x, y]);
+  const [[left, top, right, bottom]] = await page.run(boxesOf, ".picture .firefly");
+  const at = [(left + right) / 2, (top + bottom) / 2];
+  assert.ok(Math.hypot(at[0] - x, at[1] - y) <= 2, `a touch at ${[x, y]} put the firefly at ${at}`);
+}
+
+async function checkTurnAndBack(open) {
+  const [side, upright] = [[844, 390], [390, 664]];
+  const parts = ".thing .bubble, .caption, header button, .bite";
+  const [page, allAlong] = [await open(dream, side, { mobile: true }), await open(dream, upright, { mobile: true })];
+  for (const each of [page, allAlong]) await playSecond(each, ".panel .primary");
+  const onItsSide = await page.run(boxesOf, parts);
+  assert.equal(onItsSide.length, 11 + 4);
+
+  await turn(page, upright);
+  const [[, top, , bottom]] = await page.run(boxesOf, ".bite");
+  assert.deepEqual([top, bottom], [594, 650], "the Bite button's place");
+  assert.deepEqual(await page.run(boxesOf, parts), await allAlong.run(boxesOf, parts));
+  await checkTouch(page, [200, 250]);
+  await turn(page, side);
+  assert.deepEqual(await page.run(boxesOf, parts), onItsSide);
+}
+
+await withChromium(checkTurnAndBack);

@@ -81,6 +81,33 @@ test "whichever strand the firefly is put on, it stays through the start and any
   }
 }
 
+test "wherever a finger puts the firefly, on a strand or off it, a turn doesn't change its strand" {
+  set_time_limit(120s)
+  tab = open_blank_tab()
+  tab.add_touch_screen()
+  tab.store(:local, "muted", "true")
+  tab.visit("/?night=friday&dream=42")
+
+  // No time passes, so only the turn could change anything.
+  tab.tap("Start Friday night")
+  (held, turned) = each(((390, 664), (844, 390)), ((844, 390), (390, 664)))
+  var seen = Set<List<(Text, Text)>>()
+  for x in -300..=300 by 120 {
+    for y in -650..=-250 by 100 {
+      tab.resize(held.0, held.1)
+      tab.finger_down(css(".picture"), F64(x), F64(y))
+      tab.finger_up()
+      (chosen, drawn_in) = (drawn_strands(tab, "lured"), tab.attribute(css(".picture"), "viewBox"))
+      tab.resize(turned.0, turned.1)
+      expect tab.attribute(css(".picture"), "viewBox") != drawn_in
+      expect drawn_strands(tab, "lured") == chosen
+      seen.add(chosen)
+    }
+  }
+
+  expect seen.size >= 8
+}
+
 test "the keyboard can do all that a mouse can with the firefly, at bedtime and at night" {
   set_time_limit(120s)
   tab = open_dream()

@@ -56,4 +56,59 @@ async function checkTurnAndBack(open) {
   assert.deepEqual(await page.run(boxesOf, parts), onItsSide);
 }
 
-await withChromium(checkTurnAndBack);
+// The screens of a visit in order, each with the way to it from the one before.
+const visit = [
+  ["bedtime", () => {}],
+  ["night", (page) => playSecond(page, ".panel .primary")],
+  ["pause", (page) => press(page, "[aria-label=Pause]")],
+  ["night after the pause", (page) => playSecond(page, "dialog .primary")],
+  ["morning", (page) => page.giveFrames(700).then(() => sleep(1000))],
+  ["next bedtime", (page) => press(page, ".morning .primary + button")],
+  ["next night", (page) => playSecond(page, ".panel .primary")],
+];
+
+const everything = ".picture, .thing .bubble, .strand, .nose, h1, p, li, button, dialog";
+
+async function screensAllAlong(open, size) {
+  const page = await open(dream, size, { mobile: true });
+  const screens = {};
+  for (const [name, reach] of visit) {
+    await reach(page);
+    screens[name] = await page.run(boxesOf, everything);
+  }
+
+  await page.close();
+  return screens;
+}
+
+// Turns a fresh page on one screen, and compares each from there to the next night.
+async function checkTurn(open, from, to, moment, screens) {
+  const page = await open(dream, from, { mobile: true });
+  let isTurned = false;
+  for (const [name, reach] of visit) {
+    await reach(page);
+    if (name === moment) await turn(page, to);
+    isTurned ||= name === moment;
+    if (!isTurned) continue;
+    const story = `the ${name}, after a turn from ${from.join("×")} to ${to.join("×")} in the ${moment}`;
+    assert.deepEqual(await page.run(boxesOf, everything), screens[name], story);
+    if (name.includes("night")) break;
+  }
+
+  for (const [left, top, right, bottom] of await page.run(boxesOf, ".thing .bubble, .caption, button")) {
+    assert.ok(left >= 0 && top >= 0 && right <= to[0] && bottom <= to[1], "the web and the buttons are on the screen");
+  }
+
+  await checkTouch(page, [200, 250]);
+  await page.close();
+}
+
+await withChromium(async (open) => {
+  await checkTurnAndBack(open);
+  for (const phone of [[[844, 390], [390, 664]], [[640, 360], [360, 640]], [[568, 320], [320, 568]]]) {
+    for (const [from, to] of [phone, phone.toReversed()]) {
+      const screens = await screensAllAlong(open, to);
+      await Promise.all(["bedtime", "night", "pause", "morning"].map((moment) => checkTurn(open, from, to, moment, screens)));
+    }
+  }
+});

@@ -2,30 +2,36 @@
 import ./game
 import ./layout
 import ./pictures/aim
-import ./pictures/curve { point }
-import ./pictures/stage { Spot }
+import ./pictures/curve { Point, point }
+import ./pictures/stage { Sky, Stage }
 
-var spot: Spot? = none
+// Where the firefly was put, in the picture as it was then.
+data Landing { at: Point, stage: Stage }
 
-live place = @spot.map(it => layout.frame.point_of(it))
+var landing: Landing? = none
 
-pub live lure = if @place is some(at) {
-  aim.strand_near(layout.sky, game.tonight.web.strands, at)
+live place = @landing.map(it => layout.frame.point_of(it.stage.spot_at(it.at)))
+
+// This goes by the picture that the player aimed at, since in one of another shape a different
+// strand may be the nearest.
+pub live lure = if @landing is some(it) {
+  aim.strand_near(Sky { ..layout.sky, stage: it.stage }, game.tonight.web.strands, it.at)
 } else {
   none
 }
 
+fn land(at: Point) { @landing = Landing { at, stage: layout.frame } }
+
 pub fn follow(event: PointerEvent) {
-  @spot = layout.frame.spot_at(layout.frame.corner() + point(event.x, event.y) / layout.frame.scale)
+  land(layout.frame.corner() + point(event.x, event.y) / layout.frame.scale)
 }
 
 pub fn hop(x: F64, y: F64) {
   from = @place else layout.sky.place(:pillow)
-  to = aim.hop(layout.sky, game.tonight.web.strands, from, point(x, y)) else from
-  @spot = layout.frame.spot_at(to)
+  land(aim.hop(layout.sky, game.tonight.web.strands, from, point(x, y)) else from)
 }
 
-pub fn dismiss() { @spot = none }
+pub fn dismiss() { @landing = none }
 
 pub view Firefly() {
   if @place is some(at) {

@@ -60,8 +60,6 @@ function connect(browser) {
   };
 }
 
-export const sleep = (time) => new Promise((go) => setTimeout(go, time));
-
 // Each page has a storage of its own. A mobile one is a phone or a tablet, with a touch screen.
 async function openPage(command, address, size, { mobile = false } = {}) {
   const { browserContextId } = await command("Target.createBrowserContext");
@@ -89,7 +87,12 @@ async function openPage(command, address, size, { mobile = false } = {}) {
 
   return {
     run,
-    resize,
+    resize: async (size) => {
+      await run(() => void (window.resized = new Promise((go) => addEventListener("resize", go))));
+      await resize(size);
+      await run(async () => void (await resized));
+    },
+    wait: (time) => run((time) => new Promise((go) => setTimeout(go, time)), time),
     close: () => command("Target.disposeBrowserContext", { browserContextId }),
     giveFrames: (count) => run(async (count) => { while (count-- > 0) await giveFrame(); }, count),
     touch: async ([x, y]) => {

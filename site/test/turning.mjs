@@ -2,7 +2,7 @@
 // Turns a phone, and compares its screen with that of one that was held that way all along. A page
 // test's window won't do, since only a phone zooms out to fit a page that's too wide for it.
 import assert from "node:assert/strict";
-import { sleep, withChromium } from "./chromium.mjs";
+import { withChromium } from "./chromium.mjs";
 
 const dream = "/?night=friday&dream=42";
 
@@ -18,7 +18,7 @@ function boxesOf(selector) {
 
 async function turn(page, size) {
   await page.resize(size);
-  await sleep(200);
+  await page.wait(100);
 }
 
 async function press(page, selector) {
@@ -28,7 +28,7 @@ async function press(page, selector) {
 // The night stands still for a moment, by the real clock, and its first frame takes no time.
 async function playSecond(page, button) {
   await press(page, button);
-  await sleep(500);
+  await page.wait(400);
   await page.giveFrames(11);
 }
 
@@ -54,6 +54,7 @@ async function checkTurnAndBack(open) {
   await checkTouch(page, [200, 250]);
   await turn(page, side);
   assert.deepEqual(await page.run(boxesOf, parts), onItsSide);
+  for (const each of [page, allAlong]) await each.close();
 }
 
 // The screens of a visit in order, each with the way to it from the one before.
@@ -62,7 +63,7 @@ const visit = [
   ["night", (page) => playSecond(page, ".panel .primary")],
   ["pause", (page) => press(page, "[aria-label=Pause]")],
   ["night after the pause", (page) => playSecond(page, "dialog .primary")],
-  ["morning", (page) => page.giveFrames(700).then(() => sleep(1000))],
+  ["morning", (page) => page.giveFrames(700).then(() => page.wait(1000))],
   ["next bedtime", (page) => press(page, ".morning .primary + button")],
   ["next night", (page) => playSecond(page, ".panel .primary")],
 ];
@@ -91,7 +92,7 @@ async function checkTurn(open, from, to, moment, screens) {
     isTurned ||= name === moment;
     if (!isTurned) continue;
     const story = `the ${name}, after a turn from ${from.join("×")} to ${to.join("×")} in the ${moment}`;
-    assert.deepEqual(await page.run(boxesOf, everything), screens[name], story);
+    assert.deepEqual(await page.run(boxesOf, everything), (await screens)[name], story);
     if (name.includes("night")) break;
   }
 
@@ -107,7 +108,7 @@ await withChromium(async (open) => {
   await checkTurnAndBack(open);
   for (const phone of [[[844, 390], [390, 664]], [[640, 360], [360, 640]], [[568, 320], [320, 568]]]) {
     for (const [from, to] of [phone, phone.toReversed()]) {
-      const screens = await screensAllAlong(open, to);
+      const screens = screensAllAlong(open, to);
       await Promise.all(["bedtime", "night", "pause", "morning"].map((moment) => checkTurn(open, from, to, moment, screens)));
     }
   }

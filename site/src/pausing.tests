@@ -1,6 +1,6 @@
 // The night stands still in a pause, and for 0.35 seconds after one or after its start.
 import test_tabs { BrowserTab, css, wait }
-import ./helpers { drawn, drawn_strands, night_time, play_until, start_monday }
+import ./helpers { drawn, drawn_strands, night_time, play_until, start_monday, strand }
 import ./rules/night { Night }
 
 with test_tabs
@@ -143,4 +143,32 @@ test "the firefly and the sound switch work while the night stands still" {
   tab.press("m")
   expect drawn_strands(tab, "lured") == [("pillow", "whale")] and tab.is_visible("Turn sound off")
   expect night_time(tab) == 0
+}
+
+fn point_at_strand(tab: BrowserTab, from: Str, to: Str) {
+  line = tab.attribute(css(".strand{strand(from, to)}"), "d") else panic("it isn't drawn")
+  ends = line.split(' ').list().filter_map(word => word.to_float())
+  tab.point_at(css(".picture"), (ends[0] + ends[6]) / 2.0, (ends[1] + ends[7]) / 2.0)
+}
+
+test "the snout gets to the firefly on time after a pause, with the mouse resting on the picture" {
+  set_time_limit(120s)
+  tab = start_monday(2)
+  if each(true, false) {
+    point_at_strand(tab, "balloon", "bat")
+  } else {
+    for _ in 0..3 { tab.press("up") }
+  }
+
+  play_until(tab, 500)
+  tab.press("escape")
+  wait(1s)
+  tab.press("escape")
+  play_until(tab, 4400)
+  expect drawn_strands(tab, "lured") == [("balloon", "bat")]
+    and tab.count(css(".touched.lured")) == 0
+  play_until(tab, 4500)
+  expect drawn_strands(tab, "touched") == [("balloon", "bat")]
+  tab.hover("Bite")
+  expect tab.count(css(".firefly")) == 0
 }

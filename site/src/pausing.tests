@@ -172,3 +172,52 @@ test "the snout gets to the firefly on time after a pause, with the mouse restin
   tab.hover("Bite")
   expect tab.count(css(".firefly")) == 0
 }
+
+fn firefly_place(tab: BrowserTab) -> Text? {
+  if tab.count(css(".firefly")) == 0 { return none }
+  tab.attribute(css(".firefly"), "style")
+}
+
+type Rest = on_picture | held_on_picture | on_bite | on_pause
+
+test "however a pause begins and ends, and whatever the mouse does, the firefly stays as it was" {
+  set_time_limit(4m)
+  tab = start_monday(2)
+  rest = each(Rest.all)
+  for beginning in ["escape", "enter", "hide"] {
+    for ending in ["escape", "enter", "click", "move and escape"] {
+      tab.hover(match rest {
+        :on_picture | :held_on_picture => css(".picture")
+        :on_bite => "Bite"
+        :on_pause => "Pause"
+      })
+
+      if rest == :held_on_picture { tab.pointer_down() }
+      tab.press("left")
+      before = firefly_place(tab)
+      expect before is not none
+
+      match beginning {
+        "hide" => {
+          tab.hide()
+          tab.show()
+        }
+        "enter" => tab.press_in("Pause", "enter")
+        key => tab.press(key)
+      }
+
+      wait(200ms)
+      if ending == "move and escape" { tab.hover("Back to bedtime") }
+      if rest == :held_on_picture { tab.pointer_up() }
+      expect tab.is_visible("Keep dreaming") and firefly_place(tab) == before
+      match ending {
+        "click" => tab.click("Keep dreaming")
+        "enter" => tab.press("enter")
+        else => tab.press("escape")
+      }
+
+      wait(200ms)
+      expect tab.count(css(".phase-dreaming")) == 1 and firefly_place(tab) == before
+    }
+  }
+}

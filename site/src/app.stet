@@ -49,6 +49,9 @@ view Page() {
   </main>
 }
 
+// A pause's dialog comes between the picture and the pointer, which then seems to have left it.
+live takes_pointer = game.phase is :bedtime | :dreaming
+
 view Picture() {
   live names = game.tonight.web.things.map(thing => thing.noun).join(", ")
 
@@ -59,8 +62,8 @@ view Picture() {
     role="img"
     aria-label="The dream: {@names}"
     on.pointerdown={press_picture(event)}
-    on.pointermove={if game.phase != :morning { firefly.follow(event) }}
-    on.pointerleave={if not event.touch { firefly.dismiss() }}
+    on.pointermove={if @takes_pointer { firefly.follow(event) }}
+    on.pointerleave={if @takes_pointer and not event.touch { firefly.dismiss() }}
   >
     <Scene tonight={game.tonight} sky={layout.sky} latest={game.latest_gulp} lure={firefly.lure}/>
     <Firefly/>
@@ -69,7 +72,10 @@ view Picture() {
 
 // A finger can't hover, so on the picture it only moves the firefly, and it bites with the button.
 fn press_picture(event: PointerEvent) {
-  if game.phase == :morning { return }
+  if not @takes_pointer { return }
+
+  // The second half of a double click on "Keep dreaming" lands here.
+  if game.stands_still and not event.touch { return }
   firefly.follow(event)
   if event.button == 0 and not event.touch { game.bite() }
 }

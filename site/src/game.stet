@@ -21,7 +21,7 @@ pub type Phase = bedtime | dreaming | paused | morning
 pub var phase = Phase.bedtime
 
 // The frames and the presses both go by this, so the snout never moves on while a press is ignored.
-live stands_still = @phase == :paused or (@phase == :dreaming and settle_in.running)
+pub live stands_still = @phase == :paused or (@phase == :dreaming and settle_in.running)
 
 // The address can name a dream, so that two people can try the same one.
 pub var seed = router.query("dream")?.to_int() else any_seed()

@@ -185,7 +185,7 @@ test "however a pause begins and ends, and whatever the mouse does, the firefly 
   tab = start_monday(2)
   rest = each(Rest.all)
   for beginning in ["escape", "enter", "hide"] {
-    for ending in ["escape", "enter", "click", "move and escape"] {
+    for ending in ["escape", "enter", "click", "double click", "move and escape"] {
       tab.hover(match rest {
         :on_picture | :held_on_picture => css(".picture")
         :on_bite => "Bite"
@@ -212,6 +212,7 @@ test "however a pause begins and ends, and whatever the mouse does, the firefly 
       expect tab.is_visible("Keep dreaming") and firefly_place(tab) == before
       match ending {
         "click" => tab.click("Keep dreaming")
+        "double click" => tab.double_click("Keep dreaming")
         "enter" => tab.press("enter")
         else => tab.press("escape")
       }

@@ -100,6 +100,7 @@ async function openPage(command, address, size, { mobile = false } = {}) {
       await send("Input.dispatchTouchEvent", { type: "touchEnd", touchPoints: [] });
     },
     pointAt: ([x, y]) => send("Input.dispatchMouseEvent", { type: "mouseMoved", x, y }),
+    pen: (type, [x, y], how) => send("Input.dispatchMouseEvent", { type, x, y, pointerType: "pen", ...how }),
     colorsAt: async (points) => run(readColors, (await send("Page.captureScreenshot")).data, points),
   };
 }

@@ -72,6 +72,9 @@ view Picture() {
 
 // A finger can't hover, so on the picture it only moves the firefly, and it bites with the button.
 fn press_picture(event: PointerEvent) {
+  // On the picture, only the main button of a mouse bites.
+  claim before game.bite() { event.button == 0 and not event.touch and not event.pen }
+
   if not @takes_pointer { return }
 
   // The second half of a double click on "Keep dreaming" lands here.

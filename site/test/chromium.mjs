@@ -95,8 +95,11 @@ async function openPage(command, address, size, { mobile = false } = {}) {
     wait: (time) => run((time) => new Promise((go) => setTimeout(go, time)), time),
     close: () => command("Target.disposeBrowserContext", { browserContextId }),
     giveFrames: (count) => run(async (count) => { while (count-- > 0) await giveFrame(); }, count),
-    touch: async ([x, y]) => {
-      await send("Input.dispatchTouchEvent", { type: "touchStart", touchPoints: [{ x, y }] });
+    touch: async (...path) => {
+      for (const [i, [x, y]] of path.entries()) {
+        await send("Input.dispatchTouchEvent", { type: i ? "touchMove" : "touchStart", touchPoints: [{ x, y }] });
+      }
+
       await send("Input.dispatchTouchEvent", { type: "touchEnd", touchPoints: [] });
     },
     pointAt: ([x, y]) => send("Input.dispatchMouseEvent", { type: "mouseMoved", x, y }),

@@ -9,6 +9,7 @@ import ./keys
 import ./layout
 import ./morning { Morning }
 import ./pictures/scene { Scene }
+import ./pointer
 import ./rules/night
 import ./saved
 import ./screen
@@ -18,7 +19,7 @@ import ./sound
 claim never uses night.Night.bite except [game.bite]
 
 // Only the picture, the keys and the Bite button call that, and never a frame or a timer.
-claim never uses game.bite except [press_picture, keys.press, BottomBar]
+claim never uses game.bite except [pointer.press, keys.press, BottomBar]
 
 // No control turns the sound on without its note.
 claim never uses saved.toggle_sound except [sound.toggle]
@@ -49,9 +50,6 @@ view Page() {
   </main>
 }
 
-// A pause's dialog comes between the picture and the pointer, which then seems to have left it.
-live takes_pointer = game.phase is :bedtime | :dreaming
-
 view Picture() {
   live names = game.tonight.web.things.map(thing => thing.noun).join(", ")
 
@@ -61,24 +59,11 @@ view Picture() {
     preserveAspectRatio="xMidYMax slice"
     role="img"
     aria-label="The dream: {@names}"
-    on.pointerdown={press_picture(event)}
-    on.pointermove={if @takes_pointer { firefly.follow(event) }}
-    on.pointerleave={if @takes_pointer and not event.touch { firefly.dismiss() }}
+    on.pointerdown={pointer.press(event)}
+    on.pointermove={pointer.move(event)}
+    on.pointerleave={pointer.leave(event)}
   >
     <Scene tonight={game.tonight} sky={layout.sky} latest={game.latest_gulp} lure={firefly.lure}/>
     <Firefly/>
   </svg>
-}
-
-// A finger can't hover, so on the picture it only moves the firefly, and it bites with the button.
-fn press_picture(event: PointerEvent) {
-  // On the picture, only the main button of a mouse bites.
-  claim before game.bite() { event.button == 0 and not event.touch and not event.pen }
-
-  if not @takes_pointer { return }
-
-  // The second half of a double click on "Keep dreaming" lands here.
-  if game.stands_still and not event.touch { return }
-  firefly.follow(event)
-  if event.button == 0 and not event.touch { game.bite() }
 }

@@ -50,6 +50,15 @@ async function stroke(page, path, button = "left") {
 
 const tap = (page, at) => stroke(page, [at]);
 
+// A pen is felt while it's above the glass, as it's taken away over the picture, and then off it.
+// Chromium brings the mouse's pointer after it a frame later.
+async function takeAway(page, exit) {
+  for (const at of [[500, 300], [520, 600], exit]) {
+    await hover(page, at);
+    await page.wait(40);
+  }
+}
+
 async function checkSteerAndBite(open) {
   const page = await openTablet(open);
   await startNight(page, 29);
@@ -58,7 +67,7 @@ async function checkSteerAndBite(open) {
 
   const bite = await page.run(middleOf, ".bite");
   await tap(page, await page.run(middleOf, strand("sandcastle", "balloon")));
-  await hover(page, bite);
+  await takeAway(page, bite);
   const steered = await page.run(sight);
   assert.deepEqual(steered.score, ["0 nightmares eaten", "0 treats lost"]);
   assert.deepEqual(steered.strands, before.strands);
@@ -68,11 +77,6 @@ async function checkSteerAndBite(open) {
   const bitten = await page.run(sight);
   assert.ok(!bitten.strands.includes("kite–pillow"), "the lit strand is cut");
   assert.deepEqual(bitten.eaten, ["bat", "kite", "snake", "teapot"]);
-}
-
-// A pen is felt while it's above the glass, as it's taken away over the picture, and then off it.
-async function takeAway(page, exit) {
-  for (const at of [[500, 300], [520, 600], exit]) await hover(page, at);
 }
 
 // Whatever a pen does on the picture, it leaves the game as a finger would.
@@ -101,11 +105,12 @@ async function checkPause(open) {
   await startNight(page, 29);
   await tap(page, await page.run(middleOf, strand("sandcastle", "balloon")));
   const before = await page.run(sight);
-  for (const button of ["[aria-label=Pause]", "dialog .primary"]) {
+  for (const [button, phase] of [["[aria-label=Pause]", "phase-paused"], ["dialog .primary", "phase-dreaming"]]) {
     await page.wait(300);
     await tap(page, await page.run(middleOf, button));
     await page.wait(300);
     await takeAway(page, [512, 740]);
+    assert.equal(await page.run(() => document.querySelector("main").className), phase);
     assert.deepEqual(await page.run(sight), before, `a pen's tap on ${button}`);
   }
 }
@@ -126,9 +131,20 @@ async function checkLongPress(open) {
   }
 }
 
+async function checkMouseAfterPen(open) {
+  const page = await openTablet(open);
+  await startNight(page, 29);
+  await tap(page, [500, 300]);
+  await page.pointAt(await page.run(middleOf, strand("sandcastle", "balloon")));
+  assert.deepEqual((await page.run(sight)).lured, ["balloon–sandcastle"]);
+  await page.pointAt(await page.run(middleOf, ".bite"));
+  assert.equal((await page.run(sight)).firefly, undefined, "a mouse that leaves still sends the firefly away");
+}
+
 await withChromium(async (open) => {
   await checkSteerAndBite(open);
   for (const moment of ["bedtime", "night"]) await checkLikeFinger(open, moment);
   await checkPause(open);
   await checkLongPress(open);
+  await checkMouseAfterPen(open);
 });

@@ -92,6 +92,56 @@ async function checkWholeNight(open) {
   assert.ok(loudest(0, 76) < 1, "nothing is so loud that it distorts");
 }
 
+// Runs in the page, which starts with its sound off, and gets frames only up to the night's first
+// second. It takes each step at its time from then, and gives the sound's samples for three seconds.
+async function listen(steps) {
+  const rate = 8000;
+  let tape, now = 0;
+  window.AudioContext = class extends OfflineAudioContext {
+    constructor() {
+      super(1, 3 * rate, rate);
+      tape = this;
+    }
+
+    get currentTime() {
+      return now;
+    }
+  };
+
+  const press = (key) => document.activeElement.dispatchEvent(new KeyboardEvent("keydown", { key, bubbles: true }));
+  const actions = { m: () => press("m"), bite: () => press(" ") };
+
+  document.querySelector(".panel .primary").click();
+  await new Promise((go) => setTimeout(go, 500));
+  for (let frames = 0; frames <= 10; frames++) await giveFrame();
+  for (const [time, action] of steps) {
+    now = time;
+    await actions[action]();
+    await scheduler.postTask(() => {});
+  }
+
+  return [...(await tape.startRendering()).getChannelData(0)];
+}
+
+// Gives a function for the loudest sample between two times.
+async function hear(open, steps) {
+  const page = await open("/?night=monday&dream=1", [1280, 800]);
+  const samples = await page.run(listen, steps);
+  await page.close();
+  const place = (time) => Math.round((samples.length * time) / 3);
+  return (from, to = 3) => Math.max(...samples.slice(place(from), place(to)).map(Math.abs));
+}
+
+async function checkCutTune(open) {
+  const bite = [[0, "m"], [0.5, "bite"]];
+  assert.ok((await hear(open, bite))(1.3) > 0.1, "the bite's three notes come late");
+  assert.equal((await hear(open, [...bite, [0.75, "m"]]))(0.85), 0, "a tenth of a second after M, nothing is heard");
+
+  const loudest = await hear(open, [...bite, [0.75, "m"], [0.95, "m"]]);
+  assert.ok(loudest(0.95, 1.05) > 0.03, "the switch's note is heard");
+  assert.equal(loudest(1.3), 0, "the bite's three notes are not");
+}
+
 await withChromium(async (open) => {
   for (const moment of ["start", "night", "pause"]) {
     // With Caps Lock on, M is a capital. A pause covers the button.
@@ -99,4 +149,5 @@ await withChromium(async (open) => {
   }
 
   await checkWholeNight(open);
+  await checkCutTune(open);
 });

@@ -85,15 +85,15 @@ async function checkWholeNight(open) {
 
   assert.equal(loudest(0, 5), 0, "a night that starts with the sound off is silent");
   assert.ok(loudest(5, 5.1) > 0.03 && loudest(50, 50.1) > 0.03, "turning the sound on is heard at once");
-  assert.equal(loudest(32, 50), 0, "with the sound turned off, even a bite is silent");
+  assert.equal(loudest(30.1, 50), 0, "with the sound turned off, even a bite is silent");
   assert.ok(loudest(5, 15) > 0.03 && loudest(50, 70) > 0.03, "the snout's notes can be heard");
   assert.ok(loudest(15, 15.1) > 1.5 * loudest(5, 15), "a bite is heard at once, over those notes");
   assert.ok(loudest(72.5, 74) > 0.1, "the morning's tune can be heard");
   assert.ok(loudest(0, 76) < 1, "nothing is so loud that it distorts");
 }
 
-// Runs in the page, which starts with its sound off, and gets frames only up to the night's first
-// second. It takes each step at its time from then, and gives the sound's samples for three seconds.
+// Runs in the page, which starts with its sound off. It takes each step at its time on a tape of
+// three seconds, and gives the tape's samples. The night moves on only in a step that plays it.
 async function listen(steps) {
   const rate = 8000;
   let tape, now = 0;
@@ -108,15 +108,29 @@ async function listen(steps) {
     }
   };
 
+  // The page hears a frame's storage as it would another tab's.
+  const otherTab = document.body.appendChild(document.createElement("iframe")).contentWindow;
   const press = (key) => document.activeElement.dispatchEvent(new KeyboardEvent("keydown", { key, bubbles: true }));
-  const actions = { m: () => press("m"), bite: () => press(" ") };
+  const actions = {
+    start() {
+      document.querySelector(".panel .primary").click();
+      return new Promise((go) => setTimeout(go, 500));
+    },
+    async play(seconds) {
+      for (let frames = 0; frames <= seconds * 10; frames++) await giveFrame();
+    },
+    bite: () => press(" "),
+    m: () => press("m"),
+    button: () => document.querySelector("header button").click(),
+    "another tab"() {
+      otherTab.localStorage.muted = localStorage.muted !== "true";
+      return new Promise((go) => addEventListener("storage", () => setTimeout(go, 50)));
+    },
+  };
 
-  document.querySelector(".panel .primary").click();
-  await new Promise((go) => setTimeout(go, 500));
-  for (let frames = 0; frames <= 10; frames++) await giveFrame();
-  for (const [time, action] of steps) {
+  for (const [time, action, amount] of steps) {
     now = time;
-    await actions[action]();
+    await actions[action](amount);
     await scheduler.postTask(() => {});
   }
 
@@ -132,8 +146,28 @@ async function hear(open, steps) {
   return (from, to = 3) => Math.max(...samples.slice(place(from), place(to)).map(Math.abs));
 }
 
+// Each of these begins half a second into the tape. The morning's tune has no switch.
+const sounds = {
+  "the night's first tune": [[0, "another tab"], [0.5, "start"]],
+  "the switch's note": [[0, "start"], [0.5, "m"]],
+  "the snout's note": [[0, "start"], [0, "m"], [0.5, "play", 1.4]],
+  "a clean bite": [[0, "start"], [0, "play", 1], [0, "m"], [0.5, "bite"]],
+  "a costly bite": [[0, "start"], [0, "play", 2.9], [0, "m"], [0.5, "bite"]],
+};
+
+// Whenever and however it's cut off, a sound stops, and all that follows is the note for on.
+async function checkCutOff(open, name, way, off) {
+  const on = off + 0.2;
+  const loudest = await hear(open, [...sounds[name], [off, way], [on, "m"]]);
+  const story = `${name}, turned off at ${off} by ${way},`;
+  assert.ok(loudest(0.5, off) > 0.03, `${story} had been heard`);
+  assert.equal(loudest(off + 0.1, on), 0, `${story} is silent in a tenth of a second`);
+  assert.ok(0.1 < loudest(on, on + 0.31) && loudest(on, on + 0.31) <= 0.13, `${story} is followed by the switch's note`);
+  assert.equal(loudest(on + 0.31), 0, `${story} doesn't come back`);
+}
+
 async function checkCutTune(open) {
-  const bite = [[0, "m"], [0.5, "bite"]];
+  const bite = sounds["a clean bite"];
   assert.ok((await hear(open, bite))(1.3) > 0.1, "the bite's three notes come late");
   assert.equal((await hear(open, [...bite, [0.75, "m"]]))(0.85), 0, "a tenth of a second after M, nothing is heard");
 
@@ -150,4 +184,9 @@ await withChromium(async (open) => {
 
   await checkWholeNight(open);
   await checkCutTune(open);
+  for (const name in sounds) {
+    for (const way of ["m", "button", "another tab"]) {
+      await Promise.all([0.55, 0.8, 1.25].map((off) => checkCutOff(open, name, way, off)));
+    }
+  }
 });

@@ -7,6 +7,9 @@ import ./saved
 // A browser allows sound only after a click or a key press, so this is made for the first note.
 var audio: AudioContext? = none
 
+// Every note since the sound was last turned on goes through this, so they can be cut off together.
+var outlet: GainNode? = none
+
 // Any notes of a pentatonic scale sound well together, so the snout's wandering makes a lullaby.
 const scale = [0, 2, 4, 7, 9, 12, 14, 16]
 
@@ -45,9 +48,32 @@ fn tone(note: Int, glide: Int = 0, delay: F64 = 0.0, length: F64 = 1.1, volume: 
   loudness.gain.linear_ramp_to_value_at_time(volume, start + 0.01)
   loudness.gain.exponential_ramp_to_value_at_time(0.001, start + length)
   wave.connect(loudness)
-  loudness.connect(context.destination)
+  loudness.connect(open_outlet(context))
   wave.start(start)
   wave.stop(start + length)
+}
+
+fn open_outlet(context: AudioContext) -> GainNode {
+  if @outlet is some(current) { return current }
+  fresh = GainNode(context)
+  fresh.connect(context.destination)
+  @outlet = fresh
+  fresh
+}
+
+// Cuts off for good the notes that are playing or still to come. A sudden stop would click.
+fn hush() {
+  context = @audio else return
+  closing = @outlet.take() else return
+  closing.gain.set_value_at_time(1.0, context.current_time)
+  closing.gain.linear_ramp_to_value_at_time(0.0, context.current_time + 0.02)
+}
+
+// Another tab can turn the sound off too.
+task hush_when_muted {
+  run while saved.is_muted
+
+  hush()
 }
 
 // Some browsers start sound only inside a handler, and most of the notes come from frames.
@@ -56,5 +82,6 @@ pub fn begin() { tune([7, 4, 0], 0.0, 0.14) }
 // For the same reason, turning the sound on plays a note from that very press.
 pub fn toggle() {
   saved.toggle_sound()
+  hush()
   tone(7, length: 0.3)
 }

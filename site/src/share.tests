@@ -120,3 +120,14 @@ test "every way to a new dream takes just the night and the dream from the addre
   tab.back()
   expect tab.address() == "/?earlier"
 }
+
+const broken = "That link is broken, so here's another dream."
+
+test "a broken link says so once, and opens bedtime as with no link" {
+  (link, left) =
+    each(("/?night=friday&dream=42.", "/"), ("/?night=Friday&dream=42&from=chat", "/?from=chat"))
+  tab = open_quietly(link)
+  expect tab.is_visible(broken) and tab.is_visible("Start Monday night") and tab.address() == left
+  tab.reload()
+  expect not tab.is_visible(broken) and tab.address() == left
+}

@@ -192,6 +192,18 @@ test "on a phone, Start is in sight, and the numbers can be read and cover nothi
   expect tab.bounding_boxes(css(".thing .bubble > circle[stroke]")).all(it => it.width >= 38.0)
 }
 
+test "the word of a broken link is in sight and covers nothing, in a window of any shape" {
+  set_time_limit(4m)
+  tab = open_quietly("/?night=friday&dream=42.")
+  for (wide, high) in windows {
+    tab.resize(wide, high)
+    words = tab.bounding_box(css("p", text: "That link is broken, so here's another dream."))
+    expect is_within(words, wide, high)
+    expect not tab.bounding_boxes(css("button, h1, .lead, li, .thing .bubble, .picture .tag"))
+      .any(it => it.overlaps(words))
+  }
+}
+
 test "the widest numbers and the longest warning fit a window of any shape" {
   set_time_limit(4m)
   (dream, time, left) = each(

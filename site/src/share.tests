@@ -1,5 +1,7 @@
 import test_tabs { BrowserTab, css, open_tab, wait }
 import ./helpers { drawn, drawn_strands, open_quietly }
+import ./rules/night { Night }
+import ./rules/week { Day }
 
 with test_tabs
 
@@ -130,4 +132,73 @@ test "a broken link says so once, and opens bedtime as with no link" {
   expect tab.is_visible(broken) and tab.is_visible("Start Monday night") and tab.address() == left
   tab.reload()
   expect not tab.is_visible(broken) and tab.address() == left
+}
+
+fn shows(tab: BrowserTab, day: Day, dream: Int) -> Bool {
+  strands = Night(day, dream).web.strands.map(it => ("{it.from.noun}", "{it.to.noun}"))
+  drawn_strands(tab, "strand") == strands.sorted()
+}
+
+// What a link may give for its night or its dream, and how that's read.
+type Part<T> = absent | means(T) | unreadable
+
+const nights: List<(Text, Part<Day>)> = [
+  ("", :absent),
+  ("&night=friday", :means(:friday)),
+  ("&night=%73unday", :means(:sunday)),
+  ("&night=friday&night=x", :means(:friday)),
+  ("&night=Friday", :unreadable),
+  ("&night=fri", :unreadable),
+  ("&night=friday.", :unreadable),
+  ("&night=", :unreadable),
+  ("&night", :unreadable),
+  ("&night=%FF", :unreadable),
+]
+
+const dreams: List<(Text, Part<Int>)> = [
+  ("", :absent),
+  ("&dream=42", :means(42)),
+  ("&dream=-5", :means(-5)),
+  ("&dream=%2B042", :means(42)),
+  ("&dream=42&dream=x", :means(42)),
+  ("&dream=42.", :unreadable),
+  ("&dream=42%20", :unreadable),
+  ("&dream=9223372036854775808", :unreadable),
+  ("&dream=", :unreadable),
+  ("&dream", :unreadable),
+  ("&dream=%zz", :unreadable),
+]
+
+test "a link opens all that it names, or else says that it's broken and names nothing" {
+  set_time_limit(4m)
+  tab = open_quietly("/")
+
+  // With no link, this player starts on Tuesday.
+  tab.store(:local, "diary", `{"entries": [{"day": "monday", "stars": 3}]}`)
+  (night_text, named_night) = each(nights)
+  for (dream_text, named_dream) in dreams {
+    link = "/?from=mio{night_text}{dream_text}#top"
+    tab.visit("/")
+    tab.visit(link)
+    is_broken = named_night is :unreadable or named_dream is :unreadable
+    day = if not is_broken and named_night is :means(it) { it } else { Day.tuesday }
+    expect tab.is_visible("Start {day.title} night") and tab.is_visible(broken) == is_broken
+    expect tab.address() == if is_broken { "/?from=mio#top" } else { link }
+    if named_dream is :means(dream) { expect shows(tab, day, dream) == not is_broken }
+  }
+}
+
+test "the word of a broken link stays until a night starts, and adds no step to the history" {
+  tab = open_quietly("/?earlier")
+  tab.visit("/?dream=soon")
+  tab.set_frame_rate(1)
+  wait(1m)
+  expect tab.is_visible(broken)
+  tab.click("Start Monday night")
+  expect not tab.is_visible(broken)
+  tab.click("Pause")
+  tab.click("Back to bedtime")
+  expect not tab.is_visible(broken)
+  tab.back()
+  expect tab.address() == "/?earlier"
 }

@@ -6,6 +6,23 @@ li svg.marked { overflow: visible; }
 li p { margin: 0; font-size: 0.93rem; line-height: 1.4; color: var(--soft); }
 strong { color: var(--cream); }
 
+/* This lies at the foot of the picture, below the web, since a phone's panel has no room to spare. */
+.broken-link {
+  position: absolute;
+  top: calc(var(--picture-height) - 8px);
+  left: calc(var(--picture-width) / 2);
+  translate: -50% -100%;
+  width: max-content;
+  max-width: calc(var(--picture-width) - 16px);
+  margin: 0;
+  padding: 6px 14px;
+  border-radius: var(--radius);
+  background: var(--cream);
+  color: var(--deep);
+  line-height: 1.25;
+  text-align: center;
+}
+
 .with-finger { display: none; }
 @media (pointer: coarse) {
   .with-finger { display: inline; }

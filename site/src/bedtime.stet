@@ -10,6 +10,10 @@ import ./saved
 import ./stars { StarRow }
 
 pub view Bedtime() {
+  if game.tells_of_broken_link {
+    <p class="broken-link" role="alert">"That link is broken, so here's another dream."</p>
+  }
+
   <section class="panel">
     <h1>"The Tapir’s " <br/> "Midnight Snack"</h1>
     <p class="lead">

@@ -6,6 +6,7 @@ import ./firefly
 import ./pictures/gulp { Gulp, gulp_time }
 import ./pictures/scene
 import ./rules/knots
+import ./rules/link { Link }
 import ./rules/night { Night }
 import ./rules/tally { Tally }
 import ./rules/week { Day }
@@ -24,8 +25,13 @@ pub var phase = Phase.bedtime
 pub live stands_still = @phase == :paused or (@phase == :dreaming and settle_in.running)
 
 // The address can name a dream, so that two people can try the same one.
-pub var seed = router.query("dream")?.to_int() else any_seed()
-pub var tonight = Night(first_day(), @seed)
+var linked = Link.read(router.query("night"), router.query("dream"))
+
+pub var seed = @linked?.seed else any_seed()
+pub var tonight = Night(@linked?.day else saved.best_nights.next_day(), @seed)
+
+// Whether bedtime should say that the link was broken, as it does until a night starts.
+pub var tells_of_broken_link = @linked is none
 
 pub var latest_gulp: Gulp? = none
 
@@ -48,10 +54,6 @@ pub live stakes = captions.stakes(@hanging else @latest_gulp?.meal else [], @loo
 // The seconds for which the dream has drifted, which only the pictures use.
 pub var drift = 0.0
 
-fn first_day() -> Day {
-  Day.from_name(router.query("night") else "") else saved.best_nights.next_day()
-}
-
 fn any_seed() -> Int { Random.below(1_000_000) }
 
 // Goes to bedtime on this day, with a new dream.
@@ -70,6 +72,10 @@ fn forget_link() {
   window.history.replace_state(window.history.state, "", url: address)
 }
 
+task forget_broken_link {
+  if @linked is none { forget_link() }
+}
+
 // Goes back to bedtime, with the same dream.
 pub fn start_over() { prepare(@tonight.day) }
 
@@ -83,6 +89,7 @@ fn prepare(day: Day) {
 // Starts the night, or goes on with it after a pause.
 pub fn play() {
   @phase = :dreaming
+  @tells_of_broken_link = false
   settle_in(350ms)
   sound.begin()
 }

@@ -5,6 +5,8 @@ import ./rules/week { Day }
 
 with test_tabs
 
+const broken = "That link is broken, so here's another dream."
+
 data Opening { night: List<Text>, things: List<Text>, strands: List<(Text, Text)> }
 
 fn opening(tab: BrowserTab) -> Opening {
@@ -123,7 +125,29 @@ test "every way to a new dream takes just the night and the dream from the addre
   expect tab.address() == "/?earlier"
 }
 
-const broken = "That link is broken, so here's another dream."
+test "links that people have kept open on the same things as ever" {
+  (link, things) = each(
+    (
+      "/?night=friday&dream=42",
+      "staircase, paper boat, kite, clock, rocket, ghost, balloon, bat, rabbit, wardrobe, cake",
+    ),
+    (
+      "/?night=friday&dream=-5",
+      "paper boat, kitten, kite, ghost, balloon, wolf, rabbit, snake, rocket, spider, staircase",
+    ),
+    ("/?dream=42", "staircase, paper boat, kite, clock, rocket, storm, balloon, monster, rabbit"),
+  )
+  tab = open_quietly(link)
+  expect tab.attribute(css(".picture"), "aria-label") == "The dream: pillow, {things}"
+  expect not tab.is_visible(broken) and tab.address() == link
+}
+
+test "a link with only a night deals a new dream on each visit" {
+  tab = open_quietly("/?night=friday")
+  first = opening(tab)
+  tab.reload()
+  expect opening(tab) != first and opening(tab).night == ["Fri"] and first.night == ["Fri"]
+}
 
 test "a broken link says so once, and opens bedtime as with no link" {
   (link, left) =

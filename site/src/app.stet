@@ -27,7 +27,7 @@ claim never uses saved.toggle_sound except [sound.toggle]
 view Page() {
   <main
     class="phase-{game.phase.name}"
-    data-stakes={game.stakes.name}
+    data-stakes={game.cue.stakes().name}
     class.beside={layout.has_panel and screen.is_wide}
     class.sideways={not layout.has_panel and screen.is_low}
     style.--picture-width="{layout.pixels.0}px"
@@ -63,7 +63,13 @@ view Picture() {
     on.pointermove={pointer.move(event)}
     on.pointerleave={pointer.leave(event)}
   >
-    <Scene tonight={game.tonight} sky={layout.sky} latest={game.latest_gulp} lure={firefly.lure}/>
+    <Scene
+      tonight={game.tonight}
+      sky={layout.sky}
+      hanging={game.hanging}
+      latest={game.latest_gulp}
+      lure={firefly.lure}
+    />
     <Firefly/>
   </svg>
 }

@@ -1,5 +1,7 @@
 import test_tabs { css, role, wait }
-import ./helpers { await_snout, drawn, night_time, open_dream, start_on, strand }
+import ./helpers {
+  await_snout, drawn, night_time, open_dream, play_until, start_monday, start_on, strand,
+}
 
 with test_tabs
 
@@ -53,6 +55,17 @@ test "a bite through a ring cuts that strand alone, and swallows nothing" {
   expect tab.count(css(".strand")) == 10
     and tab.count(css(".strand{strand("pillow", "kite")}")) == 0
   expect tab.count(css(".thing")) == 9 and tab.is_visible("Snip! Nothing came loose.")
+}
+
+test "the Bite button is dimmed while the tapir chews" {
+  tab = start_monday(1)
+  play_until(tab, 1000)
+  expect tab.count(css(".bite.busy")) == 0
+  tab.press("space")
+  for (time, dimmed) in [(1100, 1), (2000, 1), (2100, 0)] {
+    play_until(tab, time)
+    expect tab.count(css(".bite.busy")) == dimmed
+  }
 }
 
 test "a double click bites only once" {

@@ -46,25 +46,23 @@ pub view TopBar() {
 }
 
 pub view BottomBar() {
-  live meal = if game.hanging is none { game.latest_gulp?.meal } else { none }
-
   <footer>
     <div class="caption">
-      if game.hanging is some(things) {
-        <p>{captions.warning(things, game.loosened)}</p>
-      } else if @meal is none {
+      if game.cue is :warning(stakes) {
+        <p>{captions.warning(stakes)}</p>
+      } else if game.cue is :waiting {
         <p>"The tapir waits for a new dream."</p>
       }
 
       <p role="status">
-        if @meal is some(things) { {captions.outcome(things, game.loosened)} }
+        if game.cue is :outcome(stakes) { {captions.outcome(stakes)} }
       </p>
     </div>
     // A click comes only when the button is let go, which is too late for a finger or a mouse. One
     // with no count is from the keyboard or a screen reader.
     <button
       class="primary bite"
-      class.busy={game.hanging is none}
+      class.busy={game.cue is not :warning(_)}
       autofocus
       on.pointerdown={if event.button == 0 { game.bite() }}
       on.click={if event.click_count == 0 { game.bite() }}

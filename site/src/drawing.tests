@@ -1,7 +1,8 @@
 // These read the picture back, since it's all that a player has to go on.
-import test_tabs { BrowserTab, css, wait }
+import test_tabs { BrowserTab, css, open_blank_tab, wait }
 import ./helpers {
-  await_snout, drawn, drawn_strands, night_time, open_dream, open_quietly, start_on, strand,
+  await_snout, drawn, drawn_strands, night_time, open_dream, open_quietly, play_until, sleep_on,
+  start_monday, start_on, strand,
 }
 import ./rules/knots
 import ./rules/night { Night }
@@ -145,4 +146,31 @@ test "a newcomer is a faint bud until its strand holds, and the night wears on" 
   progress = tab.value(css("progress")).to_float() else panic("the bar has no value")
   expect 6200.0 <= progress <= 6500.0 and tab.attribute(css("progress"), "max") == "72000"
   expect tab.count(css(".awake")) == 0
+}
+
+test "with reduced motion the things don't drift, but the snout still wanders" {
+  set_time_limit(120s)
+  is_reduced = each(true, false)
+  tab = open_blank_tab()
+  tab.set_reduced_motion(is_reduced)
+  tab.visit("/?night=monday&dream=2")
+  tab.set_frame_rate(10)
+  before = drawn(tab, "thing").map(noun => (copy noun, place_of(tab, noun)))
+  expect before.size == 9 and drawn_strands(tab, "touched") == [("pillow", "whale")]
+  wait(5s)
+  expect drawn_strands(tab, "touched") == [("pillow", "staircase")]
+  for (noun, place) in before { expect (place_of(tab, noun) == place) == is_reduced }
+}
+
+fn daylight(tab: BrowserTab) -> Text? { tab.attribute(css("rect.daylight"), "opacity") }
+
+test "the sky pales through the last hour, and is bright in the morning" {
+  set_time_limit(120s)
+  tab = start_monday(2)
+  play_until(tab, 60_000)
+  expect daylight(tab) == "0"
+  play_until(tab, 66_000)
+  expect daylight(tab) == "0.15"
+  sleep_on(tab)
+  expect daylight(tab) == "1"
 }

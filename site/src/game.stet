@@ -1,14 +1,14 @@
 // The night that's being played, and all that changes it.
 import browser
 import router
-import ./captions
 import ./firefly
 import ./pictures/gulp { Gulp, gulp_time }
 import ./pictures/scene
-import ./rules/knots
 import ./rules/link { Link }
 import ./rules/night { Night }
+import ./rules/stakes { Stakes }
 import ./rules/tally { Tally }
+import ./rules/things { Thing }
 import ./rules/week { Day }
 import ./saved
 import ./screen
@@ -33,23 +33,37 @@ pub var tonight = Night(@linked?.day else saved.best_nights.next_day(), @seed)
 // Whether bedtime should say that the link was broken, as it does until a night starts.
 pub var tells_of_broken_link = @linked is none
 
-pub var latest_gulp: Gulp? = none
+// A bite that's still being shown: what it did, and how it looks.
+data ShownBite { stakes: Stakes, gulp: Gulp }
+
+var latest_bite: ShownBite? = none
+
+pub live latest_gulp = @latest_bite?.gulp
 
 // Whether the last night to reach morning beat its best points.
 pub var is_new_best = false
 
-// What a bite would swallow just now, unless there's nothing to bite.
-pub live hanging = @tonight.touched().map(strand => @tonight.web.hanging_by(strand))
+// What the player is being told: what a bite through the lit strand would do, or else what the
+// latest one did, or else that there's nothing to bite.
+pub type Cue = warning(Stakes) | outcome(Stakes) | waiting
 
-// What a bite would leave of the knot that it loosens, or else what the one that's being chewed
-// left.
-pub live loosened = if @tonight.touched() is some(strand) {
-  knots.loosened_by(@tonight.web, strand)
+pub live cue: Cue = if @tonight.touched() is some(strand) {
+  :warning(Stakes.of(@tonight.web, strand))
+} else if @latest_bite is some(latest) {
+  :outcome(latest.stakes)
 } else {
-  @latest_gulp?.loosened
+  :waiting
 }
 
-pub live stakes = captions.stakes(@hanging else @latest_gulp?.meal else [], @loosened)
+pub fn Cue.stakes(self) -> Stakes {
+  match self {
+    :warning(it) | :outcome(it) => it
+    :waiting => :nothing
+  }
+}
+
+// What hangs by the lit strand.
+pub live hanging: List<Thing> = if @cue is :warning(it) { it.meal() } else { [] }
 
 // The seconds for which the dream has drifted, which only the pictures use.
 pub var drift = 0.0
@@ -82,7 +96,7 @@ pub fn start_over() { prepare(@tonight.day) }
 fn prepare(day: Day) {
   @tonight = Night(day, @seed)
   @phase = :bedtime
-  @latest_gulp = none
+  @latest_bite = none
   firefly.dismiss()
 }
 
@@ -113,10 +127,10 @@ pub fn bite() {
   if @phase != :dreaming or @stands_still { return }
   :sniffing(leg, time) = @tonight.snout else return
   share = scene.share_along(leg, time, @tonight.day.pace)
-  left = knots.loosened_by(@tonight.web, leg.strand)
+  :warning(at_stake) = @cue else return
   meal = @tonight.bite() else return
-  sound.bite(captions.stakes(meal, left))
-  @latest_gulp = Gulp { strand: leg.strand, share, meal, loosened: left }
+  sound.bite(at_stake)
+  @latest_bite = ShownBite { stakes: at_stake, gulp: Gulp { strand: leg.strand, share, meal } }
 }
 
 task pause_when_left {
@@ -142,8 +156,8 @@ fn pass(elapsed: u16) {
   claim never uses Night.bite
 
   if not screen.prefers_stillness { @drift += F64(elapsed) / 1000.0 }
-  if edit @latest_gulp is some(latest) { latest.age += elapsed }
-  if @latest_gulp is some(latest) and latest.age >= gulp_time { @latest_gulp = none }
+  if edit @latest_bite is some(latest) { latest.gulp.age += elapsed }
+  if @latest_bite is some(latest) and latest.gulp.age >= gulp_time { @latest_bite = none }
   match @phase {
     // Until the night starts, the snout shows how it moves while the clock stands still.
     :bedtime => @tonight.wander(elapsed, firefly.lure)
@@ -163,6 +177,6 @@ fn wake() {
   settle_in(900ms)
   sound.dawn()
   @is_new_best = saved.record(@tonight.day, Tally.of(@tonight.web).stars(), @tonight.points)
-  @latest_gulp = none
+  @latest_bite = none
   firefly.dismiss()
 }

@@ -96,3 +96,16 @@ pub fn bite_at(tab: BrowserTab, time: Int) {
   play_until(tab, time)
   tab.press("space")
 }
+
+// Waits until the morning's buttons can be pressed.
+pub fn sleep_on(tab: BrowserTab) {
+  wait(Duration.from_ms(74_000 - night_time(tab)))
+  expect tab.count(css(".morning")) == 1
+}
+
+pub fn morning_after(day: Str, dream: Int, bites: [Int]) -> BrowserTab {
+  tab = start_night(day, dream)
+  for time in bites { bite_at(tab, time) }
+  sleep_on(tab)
+  tab
+}

@@ -1,5 +1,5 @@
 import test_tabs { BrowserTab, becomes_true, css, role, wait }
-import ./helpers { drawn, start_on }
+import ./helpers { drawn, morning_after, play_until, start_monday, start_on }
 import ./rules/things { Thing }
 
 with test_tabs
@@ -82,4 +82,52 @@ test "Monday can be won with one key, and its story shared" {
   copied = tab.copied() else panic("nothing was copied")
   expect tab.texts(css("article h1, article li, .ending")).all(part => copied.contains(part))
   expect copied.ends_with("/?night=monday&dream=2")
+}
+
+test "a night with no bite has the whole dream to tell, and earns nothing" {
+  set_time_limit(120s)
+  tab = morning_after("Monday", 2, [])
+  expect tab.texts(css("article h1")) == ["The staircase and the bat"]
+  expect tab.count(css("article li")) == 14
+  expect tab.texts(css("article ol ~ *")) == ["I am never going to sleep again."]
+  expect tab.texts(css(".verdict span"))
+    == ["Nightmares: 0 eaten, 6 left", "Treats: 8 kept, 0 lost"]
+  expect tab.is_visible(role(:img, "0 of 5 stars"))
+  expect tab.texts(css(".verdict strong > *")) == ["0 points"]
+}
+
+test "a dream that's eaten whole leaves only the slurp to tell, and the belly shows the last nine" {
+  set_time_limit(120s)
+  tab = morning_after("Monday", 2, [100, 1200, 2300, 3400, 15_700, 25_400, 35_000, 44_700, 54_400])
+  expect tab.texts(css(".verdict span"))
+    == ["Nightmares: 6 eaten, 0 left", "Treats: 0 kept, 8 lost"]
+  expect tab.texts(css(".points")) == ["3 points"]
+  belly = List.filled_by(tab.count(css(".eaten")), at => {
+    tab.attribute(css(":nth-child({at + 1} of .eaten)"), "data-thing") else panic("it has no name")
+  })
+
+  expect belly
+    == ["snake", "cake", "spider", "kitten", "monster", "teapot", "bat", "clock", "sandcastle"]
+  expect tab.texts(css("article h1")) == ["Nothing at all"]
+  expect tab.texts(css("article li, article ol ~ *"))
+    == ["At 1:10 I heard a little slurp.", "I didn’t dream of anything. It was very roomy."]
+}
+
+test "the morning's buttons are locked for just 0.9 seconds, after each night" {
+  set_time_limit(120s)
+  tab = start_monday(2)
+  for _ in 0..2 {
+    play_until(tab, 71_900)
+    wait(100ms)
+    buttons = ["On to Tuesday", "Dream it again", "Copy the story"]
+    wait(899ms)
+    expect buttons.all(button => tab.is_disabled(button))
+    wait(2ms)
+    expect buttons.all(button => tab.is_enabled(button))
+
+    // The next night begins on a whole frame, as this one did.
+    wait(99ms)
+    tab.click("Dream it again")
+    tab.click("Start Monday night")
+  }
 }

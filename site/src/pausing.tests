@@ -1,5 +1,5 @@
 // The night stands still in a pause, and for 0.35 seconds after one or after its start.
-import test_tabs { BrowserTab, css, wait }
+import test_tabs { BrowserTab, css, open_blank_tab, wait }
 import ./helpers { drawn, drawn_strands, night_time, play_until, start_monday, strand }
 import ./rules/night { Night }
 
@@ -145,10 +145,15 @@ test "the firefly and the sound switch work while the night stands still" {
   expect night_time(tab) == 0
 }
 
-fn point_at_strand(tab: BrowserTab, from: Str, to: Str) {
+fn middle_of(tab: BrowserTab, from: Str, to: Str) -> (F64, F64) {
   line = tab.attribute(css(".strand{strand(from, to)}"), "d") else panic("it isn't drawn")
   ends = line.split(' ').list().filter_map(word => word.to_float())
-  tab.point_at(css(".picture"), (ends[0] + ends[6]) / 2.0, (ends[1] + ends[7]) / 2.0)
+  ((ends[0] + ends[6]) / 2.0, (ends[1] + ends[7]) / 2.0)
+}
+
+fn point_at_strand(tab: BrowserTab, from: Str, to: Str) {
+  (x, y) = middle_of(tab, from, to)
+  tab.point_at(css(".picture"), x, y)
 }
 
 test "the snout gets to the firefly on time after a pause, with the mouse resting on the picture" {
@@ -221,4 +226,41 @@ test "however a pause begins and ends, and whatever the mouse does, the firefly 
       expect tab.count(css(".phase-dreaming")) == 1 and firefly_place(tab) == before
     }
   }
+}
+
+test "just after a pause a finger steers, and a mouse's press does nothing" {
+  set_time_limit(120s)
+  tab = open_blank_tab()
+  tab.add_touch_screen()
+  tab.store(:local, "muted", "true")
+  tab.resize(1024, 768)
+  tab.visit("/?night=monday&dream=1")
+  tab.set_frame_rate(10)
+  tab.tap("Start Monday night")
+  play_until(tab, 2900)
+  strands = drawn_strands(tab, "strand")
+
+  // The mouse is put in its place beforehand, since a move would bring the firefly.
+  is_finger = each(true, false)
+  if not is_finger {
+    point_at_strand(tab, "sandcastle", "balloon")
+    tab.press("backspace")
+  }
+
+  tab.press("escape")
+  tab.press("escape")
+  wait(200ms)
+  expect tab.count(css(".phase-dreaming")) == 1 and firefly_place(tab) is none
+  if is_finger {
+    (x, y) = middle_of(tab, "sandcastle", "balloon")
+    tab.finger_down(css(".picture"), x, y)
+    tab.finger_up()
+    expect drawn_strands(tab, "lured") == [("sandcastle", "balloon")]
+  } else {
+    tab.pointer_down()
+    tab.pointer_up()
+    expect firefly_place(tab) is none
+  }
+
+  expect drawn_strands(tab, "strand") == strands and night_time(tab) == 2900
 }

@@ -226,3 +226,11 @@ test "the word of a broken link stays until a night starts, and adds no step to 
   tab.back()
   expect tab.address() == "/?earlier"
 }
+
+test "the word of a broken link stays when another night is chosen" {
+  tab = open_quietly("/?night=friday&dream=42.")
+  tab.click("Thursday")
+  expect tab.is_visible(broken)
+  tab.click("Start Thursday night")
+  expect not tab.is_visible(broken)
+}

@@ -1,20 +1,7 @@
 import test_tabs { BrowserTab, css, wait }
-import ./helpers { bite_at, drawn, night_time, start_night }
+import ./helpers { bite_at, drawn, morning_after, sleep_on, start_night }
 
 with test_tabs
-
-// Waits until the morning's buttons can be pressed.
-fn sleep_on(tab: BrowserTab) {
-  wait(Duration.from_ms(74_000 - night_time(tab)))
-  expect tab.count(css(".morning")) == 1
-}
-
-fn morning_after(day: Str, dream: Int, bites: [Int]) -> BrowserTab {
-  tab = start_night(day, dream)
-  for time in bites { bite_at(tab, time) }
-  sleep_on(tab)
-  tab
-}
 
 fn copied_story(tab: BrowserTab) -> Text {
   tab.click("Copy the story")

@@ -1,6 +1,6 @@
 // The game's sounds, which are all made from plain tones.
 import browser
-import ./captions { Stakes }
+import ./rules/stakes { Stakes }
 import ./rules/things { Thing }
 import ./saved
 
@@ -21,9 +21,9 @@ pub fn sniff(thing: Thing) {
 
 pub fn bite(stakes: Stakes) {
   tone(7, glide: -30, length: 0.09, volume: 0.25)
-  if stakes is :nothing | :loosening { return }
+  if stakes is :nothing | :loosening(_) { return }
   tone(-17, glide: 22, delay: 0.1, length: 0.55)
-  if stakes == :tasty { tune([7, 12, 16], 0.65, 0.09) } else { tune([-5, -6, -8], 0.65, 0.16) }
+  if stakes is :tasty(_) { tune([7, 12, 16], 0.65, 0.09) } else { tune([-5, -6, -8], 0.65, 0.16) }
 }
 
 pub fn dawn() { tune([0, 4, 7, 12, 9, 12, 16], 0.0, 0.17) }

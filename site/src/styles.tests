@@ -3,6 +3,7 @@
 import colors
 
 const page_sheet: [u8] = embed "../style.css"
+const controls_sheet: [u8] = embed "controls.css"
 const dream_sheet: [u8] = embed "pictures/dream.css"
 
 // The value that a sheet's last rule for this selector gives a property.
@@ -43,3 +44,5 @@ test "a new strand and its bud are faint, but not invisible" {
     declared(dream_sheet, each(".wisp", ".bud"), "opacity").to_float() else panic("no number")
   expect 0.25 <= opacity <= 0.7
 }
+
+expect declared(controls_sheet, ".bite.busy", "opacity") == "0.45"

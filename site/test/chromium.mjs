@@ -32,6 +32,13 @@ function takeOverFrames() {
   localStorage.muted = "true";
 }
 
+// Runs in the page. It presses the button that starts a night or ends a pause, and waits while the
+// night stands still, which goes by the real clock.
+function startNight(button = ".panel .primary") {
+  document.querySelector(button).click();
+  return new Promise((go) => setTimeout(go, 500));
+}
+
 // Runs in the page.
 async function readColors(png, points) {
   const picture = await createImageBitmap(new Blob([Uint8Array.from(atob(png), (c) => c.charCodeAt())]));
@@ -79,7 +86,7 @@ async function openPage(command, address, size, { mobile = false } = {}) {
   await resize(size);
   await send("Emulation.setTouchEmulationEnabled", { enabled: mobile });
   await send("Emulation.setFocusEmulationEnabled", { enabled: true });
-  await send("Page.addScriptToEvaluateOnNewDocument", { source: `(${takeOverFrames})()` });
+  await send("Page.addScriptToEvaluateOnNewDocument", { source: `(${takeOverFrames})(); ${startNight}` });
   await send("Page.navigate", { url: address });
   await run(async () => {
     while (!document.querySelector(".picture")) await new Promise((go) => setTimeout(go, 20));
@@ -95,6 +102,11 @@ async function openPage(command, address, size, { mobile = false } = {}) {
     wait: (time) => run((time) => new Promise((go) => setTimeout(go, time)), time),
     close: () => command("Target.disposeBrowserContext", { browserContextId }),
     giveFrames: (count) => run(async (count) => { while (count-- > 0) await giveFrame(); }, count),
+    // The first frame takes no time, so there's one more than the tenths of a second that pass.
+    playFor: (tenths, ...button) => run(async (tenths, ...button) => {
+      await startNight(...button);
+      for (let frames = 0; frames <= tenths; frames++) await giveFrame();
+    }, tenths, ...button),
     touch: async (...path) => {
       for (const [i, [x, y]] of path.entries()) {
         await send("Input.dispatchTouchEvent", { type: i ? "touchMove" : "touchStart", touchPoints: [{ x, y }] });

@@ -1,13 +1,20 @@
 // The web that floats over the bed.
 import ../rules/knots { Knot }
 import ../rules/paths { Strand }
+import ../rules/things { Thing }
 import ../rules/web { Web, Wisp }
 import ./figure { Bubble }
 import ./stage { Sky }
 
 // The strand that the snout is touching is lit, and so is everything that hangs by it.
-pub view Dream(dream: Web, tangles: [Knot], sky: Sky, touched: Strand?, lure: Strand?) {
-  live hanging = touched.map(strand => dream.hanging_by(strand)) else []
+pub view Dream(
+  dream: Web,
+  tangles: [Knot],
+  sky: Sky,
+  touched: Strand?,
+  hanging: [Thing],
+  lure: Strand?,
+) {
   live threads = tangles.flat_map(knot => copy knot.threads)
 
   for wisp in dream.wisps key wisp.strand { <FaintStrand wisp={wisp} sky={sky}/> }
@@ -42,11 +49,11 @@ pub view Dream(dream: Web, tangles: [Knot], sky: Sky, touched: Strand?, lure: St
   for thing in dream.things if thing != :pillow {
     <g
       class="thing"
-      class.hanging={@hanging.has(thing)}
+      class.hanging={hanging.has(thing)}
       data-thing={thing.noun}
       transform="translate({sky.place(thing).svg()})"
     >
-      if @hanging.has(thing) { <circle class="ring" r="58"/> }
+      if hanging.has(thing) { <circle class="ring" r="58"/> }
       <g class="bubble"><Bubble thing={thing}/></g>
     </g>
   }

@@ -1,5 +1,4 @@
 // What a bite looks like: the strand snaps, what came loose is sucked in, and a lump goes down.
-import ../rules/knots { Knot }
 import ../rules/night { chew_time }
 import ../rules/paths { Strand }
 import ../rules/tally
@@ -9,7 +8,7 @@ import ./figure { Bubble }
 import ./stage { Sky }
 
 // The latest bite. Its share says how far along the strand it was.
-pub data Gulp { strand: Strand, share: F64, meal: List<Thing>, loosened: Knot?, age: Int = 0 }
+pub data Gulp { strand: Strand, share: F64, meal: List<Thing>, age: Int = 0 }
 
 const slurp_time = 700
 pub const gulp_time = 1600

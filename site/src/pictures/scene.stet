@@ -4,6 +4,7 @@ import ../rules/knots { Knot }
 import ../rules/night { Night }
 import ../rules/paths { Strand }
 import ../rules/snout { Leg }
+import ../rules/things { Thing }
 import ../rules/week
 import ./bed { Bed }
 import ./curve { Point }
@@ -14,7 +15,7 @@ import ./room { Room }
 import ./stage { Sky }
 import ./tapir { Nose, Snout, Tapir }
 
-pub view Scene(tonight: Night, sky: Sky, latest: Gulp?, lure: Strand?) {
+pub view Scene(tonight: Night, sky: Sky, hanging: [Thing], latest: Gulp?, lure: Strand?) {
   live line = if tonight.is_over() {
     tapir.resting_line
   } else {
@@ -32,7 +33,14 @@ pub view Scene(tonight: Night, sky: Sky, latest: Gulp?, lure: Strand?) {
     is_content={tonight.is_over() or latest?.lump() is not none}
   />
   if latest is some(bite) { <Snap latest={bite} sky={sky}/> }
-  <Dream dream={tonight.web} tangles={@tangles} sky={sky} touched={tonight.touched()} lure={lure}/>
+  <Dream
+    dream={tonight.web}
+    tangles={@tangles}
+    sky={sky}
+    touched={tonight.touched()}
+    hanging={hanging}
+    lure={lure}
+  />
   if latest is some(bite) { <Slurp latest={bite} sky={sky}/> }
   <Nose line={@line} size={if tonight.is_over() { 0.62 } else { 1.0 }}/>
   <Marks tangles={@tangles} sky={sky}/>

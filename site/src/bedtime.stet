@@ -1,4 +1,5 @@
 // The panel that's shown before a night starts.
+import ./address
 import ./captions
 import ./firefly { FireflyFigure }
 import ./game
@@ -10,7 +11,7 @@ import ./saved
 import ./stars { StarRow }
 
 pub view Bedtime() {
-  if game.tells_of_broken_link {
+  if address.opening_link is none and not game.has_played {
     <p class="broken-link" role="alert">"That link is broken, so here's another dream."</p>
   }
 

@@ -1,10 +1,8 @@
 // The night that's being played, and all that changes it.
-import browser
-import router
+import ./address
 import ./firefly
 import ./pictures/gulp { Gulp, gulp_time }
 import ./pictures/scene
-import ./rules/link { Link }
 import ./rules/night { Night }
 import ./rules/stakes { Stakes }
 import ./rules/tally { Tally }
@@ -24,14 +22,11 @@ pub var phase = Phase.bedtime
 // The frames and the presses both go by this, so the snout never moves on while a press is ignored.
 pub live stands_still = @phase == :paused or (@phase == :dreaming and settle_in.running)
 
-// The address can name a dream, so that two people can try the same one.
-var linked = Link.read(router.query("night"), router.query("dream"))
+pub var seed = address.opening_link?.seed else any_seed()
+pub var tonight = Night(address.opening_link?.day else saved.best_nights.next_day(), @seed)
 
-pub var seed = @linked?.seed else any_seed()
-pub var tonight = Night(@linked?.day else saved.best_nights.next_day(), @seed)
-
-// Whether bedtime should say that the link was broken, as it does until a night starts.
-pub var tells_of_broken_link = @linked is none
+// Whether any night has been started on this visit.
+pub var has_played = false
 
 // A bite that's still being shown: what it did, and how it looks.
 data ShownBite { stakes: Stakes, gulp: Gulp }
@@ -74,20 +69,7 @@ fn any_seed() -> Int { Random.below(1_000_000) }
 pub fn tuck_in(day: Day) {
   @seed = any_seed()
   prepare(day)
-  forget_link()
-}
-
-// Takes the night and the dream from the address, or a reload would go back to them.
-fn forget_link() {
-  address = URL(window.location.href)
-  names = ["night", "dream"]
-  if not names.any(name => address.search_params.has(name)) { return }
-  for name in names { address.search_params.delete(name) }
-  window.history.replace_state(window.history.state, "", url: address)
-}
-
-task forget_broken_link {
-  if @linked is none { forget_link() }
+  address.forget_link()
 }
 
 // Goes back to bedtime, with the same dream.
@@ -103,7 +85,7 @@ fn prepare(day: Day) {
 // Starts the night, or goes on with it after a pause.
 pub fn play() {
   @phase = :dreaming
-  @tells_of_broken_link = false
+  @has_played = true
   settle_in(350ms)
   sound.begin()
 }

@@ -15,12 +15,15 @@ import ./sound
 // A hidden tab gets no frames, so a long gap counts as a short one.
 const longest_frame = 100
 
+// How long the night stands still when it starts, and when a pause ends.
+const still_time = 350ms
+
 pub type Phase = bedtime | dreaming | paused | morning
 
 pub var phase = Phase.bedtime
 
 // The frames and the presses both go by this, so the snout never moves on while a press is ignored.
-pub live stands_still = @phase == :paused or (@phase == :dreaming and settle_in.running)
+pub live stands_still = @phase == :paused or (@phase == :dreaming and stand_still.running)
 
 pub var seed = address.opening_link?.seed else any_seed()
 pub var tonight = Night(address.opening_link?.day else saved.best_nights.next_day(), @seed)
@@ -86,16 +89,16 @@ fn prepare(day: Day) {
 pub fn play() {
   @phase = :dreaming
   @has_played = true
-  settle_in(350ms)
+  stand_still()
   sound.begin()
 }
 
-// Presses are ignored for a moment after the screen changes. Otherwise a double click on Start
-// would bite, and a late click on Bite would land on a button that skips the story.
-pub action settle_in(time: Duration) {
+// While this runs, the night gets no frames and takes no presses. So a double click on Start
+// doesn't bite, and the player loses no time by that.
+action stand_still() {
   restart if running
 
-  await sleep(time)
+  await sleep(still_time)
 }
 
 pub fn pause() {
@@ -156,7 +159,6 @@ fn dream_on(elapsed: u16) {
 
 fn wake() {
   @phase = :morning
-  settle_in(900ms)
   sound.dawn()
   @is_new_best = saved.record(@tonight.day, Tally.of(@tonight.web).stars(), @tonight.points)
   @latest_bite = none

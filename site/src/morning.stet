@@ -9,6 +9,9 @@ import ./rules/tally { Tally }
 import ./share
 import ./stars { StarRow }
 
+// The buttons are locked at first, or a late click on Bite would land on one and skip the story.
+const lock_time = 900ms
+
 pub view Morning() {
   live lines = story.retell(game.tonight.web)
 
@@ -42,6 +45,12 @@ pub view Morning() {
 view Verdict() {
   live counts = Tally.of(game.tonight.web)
   live day = game.tonight.day
+  var is_locked = true
+
+  task unlock {
+    await sleep(lock_time)
+    @is_locked = false
+  }
 
   <footer>
     <div class="verdict">
@@ -55,7 +64,7 @@ view Verdict() {
         </strong>
       </p>
     </div>
-    <fieldset class="row" disabled={game.settle_in.running}>
+    <fieldset class="row" disabled={@is_locked}>
       if @day.next() is some(tomorrow) {
         <button class="primary" on.click={game.tuck_in(tomorrow)}>"On to {tomorrow.title}"</button>
       } else {

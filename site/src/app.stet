@@ -55,7 +55,7 @@ view Picture() {
 
   <svg
     class="picture"
-    viewBox="{layout.frame.corner().svg()} {layout.frame.width} {layout.frame.height}"
+    viewBox="{layout.stage.corner().svg()} {layout.stage.width} {layout.stage.height}"
     preserveAspectRatio="xMidYMax slice"
     role="img"
     aria-label="The dream: {@names}"

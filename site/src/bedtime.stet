@@ -99,16 +99,16 @@ view Week() {
   <div class="week">
     <div role="group" aria-label="Choose a night">
       for day in Day.all {
-        best = saved.best_nights.best(day)
-        points = saved.best_scores.best(day)
+        stars = saved.best_stars.best(day)
+        points = saved.best_points.best(day)
         <button
           class="plain"
-          aria-label={night_label(day, best, points)}
+          aria-label={night_label(day, stars, points)}
           aria-pressed={day == game.tonight.day}
           on.click={game.tuck_in(day)}
         >
           {day.title.first_bytes(3)}
-          <StarRow count={best else 0}/>
+          <StarRow count={stars else 0}/>
           if points > 0 { <small>{points.with_noun("pt", "pts")}</small> }
         </button>
       }

@@ -72,10 +72,10 @@ test "as a night goes on, all that's in the web is drawn in its place, faint or 
       }
     }
 
-    tangles = knots.all_in(twin.web)
-    expect drawn_strands(tab, "thread") == ends(tangles.flat_map(it => copy it.threads))
-    expect tab.count(css("[data-worn-by]")) == tangles.sum(it => it.things.size)
-    for knot in tangles {
+    all_knots = knots.all_in(twin.web)
+    expect drawn_strands(tab, "thread") == ends(all_knots.flat_map(it => copy it.threads))
+    expect tab.count(css("[data-worn-by]")) == all_knots.sum(it => it.things.size)
+    for knot in all_knots {
       for thing in knot.things {
         mark = "[data-worn-by='{thing.noun}']"
         expect spot(tab, mark) == place_of(tab, thing.noun)

@@ -10,7 +10,7 @@ data Landing { at: Point, stage: Stage }
 
 var landing: Landing? = none
 
-live place = @landing.map(it => layout.frame.point_of(it.stage.spot_at(it.at)))
+live place = @landing.map(it => layout.stage.point_of(it.stage.spot_at(it.at)))
 
 // This goes by the picture that the player aimed at, since in one of another shape a different
 // strand may be the nearest.
@@ -20,10 +20,10 @@ pub live lure = if @landing is some(it) {
   none
 }
 
-fn land(at: Point) { @landing = Landing { at, stage: layout.frame } }
+fn land(at: Point) { @landing = Landing { at, stage: layout.stage } }
 
 pub fn follow(event: PointerEvent) {
-  land(layout.frame.corner() + point(event.x, event.y) / layout.frame.scale)
+  land(layout.stage.corner() + point(event.x, event.y) / layout.stage.scale)
 }
 
 pub fn hop(x: F64, y: F64) {

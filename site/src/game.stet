@@ -26,7 +26,7 @@ pub var phase = Phase.bedtime
 pub live stands_still = @phase == :paused or (@phase == :dreaming and stand_still.running)
 
 pub var seed = address.opening_link?.seed else any_seed()
-pub var tonight = Night(address.opening_link?.day else saved.best_nights.next_day(), @seed)
+pub var tonight = Night(address.opening_link?.day else saved.best_stars.next_day(), @seed)
 
 // Whether any night has been started on this visit.
 pub var has_played = false

@@ -108,12 +108,12 @@ test "all night, a bite takes the lit strand and just what the picture showed ha
 
   expect meals.size >= 10 and [0, 1, 2].all(size => meals.any(meal => meal.size == size))
   eaten = meals.flat_map(meal => copy meal)
-  frights = eaten.count(noun => nightmares.has(noun))
-  treats = eaten.size - frights
-  expect frights > 0 and treats > 0
+  nightmares_eaten = eaten.count(noun => nightmares.has(noun))
+  treats_eaten = eaten.size - nightmares_eaten
+  expect nightmares_eaten > 0 and treats_eaten > 0
   expect tab.texts(css(".score span")) == [
-    "{frights.with_noun("nightmare", "nightmares")} eaten",
-    "{treats.with_noun("treat", "treats")} lost",
+    "{nightmares_eaten.with_noun("nightmare", "nightmares")} eaten",
+    "{treats_eaten.with_noun("treat", "treats")} lost",
   ]
 
   clean = meals.filter(meal => meal.all(noun => nightmares.has(noun)))

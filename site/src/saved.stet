@@ -4,20 +4,20 @@ import ./rules/diary { Diary, Scores }
 import ./rules/tally { Stars }
 import ./rules/week { Day }
 
-live diary_slot = storage.slot("diary", Diary {})
+live stars_slot = storage.slot("diary", Diary {})
 
-pub live best_nights = @diary_slot.value
+pub live best_stars = @stars_slot.value
 
 // The points have a key of their own. A tab that's still open from before there were points would
 // drop them from the diary when it saved its stars.
-live scores_slot = storage.slot("points", Scores {})
+live points_slot = storage.slot("points", Scores {})
 
-pub live best_scores = @scores_slot.value
+pub live best_points = @points_slot.value
 
 // Returns whether the points are a new best.
 pub fn record(day: Day, stars: Stars, points: Size) -> Bool {
-  @diary_slot.change(it => it.record(day, stars))
-  @scores_slot.change(it => it.record(day, points))
+  @stars_slot.change(it => it.record(day, stars))
+  @points_slot.change(it => it.record(day, points))
 }
 
 live muted_slot = storage.slot("muted", false)

@@ -181,7 +181,7 @@ async function checkFaintness(open, size) {
   await startNight(page);
   const held = `.strand${strand("whale", "kite")}`;
 
-  // The first link, the first bud's strand, and a link in the last hour, when the sky is paler.
+  // The first extra strand, the first bud's strand, and an extra one in the last hour, when the sky is paler.
   for (const time of [2200, 5000, 68_200]) {
     await playUntil(page, `progress[value='${time}']`);
 

@@ -5,8 +5,8 @@ import ./stage { Stage }
 
 fn can_hop_everywhere(day: Day, seed: Int, is_phone: Bool) -> Bool {
   tonight = Night(day, seed)
-  frame = if is_phone { Stage.filling(390.0, 700.0) } else { Stage.filling(1280.0, 724.0) }
-  hops_reach_all(tonight, Sky { stage: frame, perches: tonight.weaver.perches, time: 0.0 })
+  stage = if is_phone { Stage.filling(390.0, 700.0) } else { Stage.filling(1280.0, 724.0) }
+  hops_reach_all(tonight, Sky { stage, perches: tonight.weaver.perches, time: 0.0 })
 }
 
 fn hops_reach_all(tonight: Night, sky: Sky) -> Bool {
@@ -45,7 +45,7 @@ test "pointing three quarters of the way along a long strand picks it, and not a
 type Screen = desktop | upright | sideways | beside_bar | bedtime
 
 fn sky_over(tonight: Night, screen: Screen, time: F64) -> Sky {
-  frame = match screen {
+  stage = match screen {
     :desktop => Stage.filling(1280.0, 724.0)
     :upright => Stage.filling(390.0, 700.0)
     :sideways => Stage.filling(844.0, 314.0)
@@ -53,7 +53,7 @@ fn sky_over(tonight: Night, screen: Screen, time: F64) -> Sky {
     :bedtime => Stage.filling(820.0, 800.0, has_top_bar: false)
   }
 
-  Sky { stage: frame, perches: tonight.weaver.perches, time }
+  Sky { stage, perches: tonight.weaver.perches, time }
 }
 
 // Whether a bubble, or the bow on the pillow, hides this point of a strand.

@@ -9,13 +9,13 @@ import ./stage { Sky }
 // The strand that the snout is touching is lit, and so is everything that hangs by it.
 pub view Dream(
   dream: Web,
-  tangles: [Knot],
+  all_knots: [Knot],
   sky: Sky,
   touched: Strand?,
   hanging: [Thing],
   lure: Strand?,
 ) {
-  live threads = tangles.flat_map(knot => copy knot.threads)
+  live threads = all_knots.flat_map(knot => copy knot.threads)
 
   for wisp in dream.wisps key wisp.strand { <FaintStrand wisp={wisp} sky={sky}/> }
 

@@ -3,8 +3,8 @@ import ../rules/knots { Knot }
 import ../rules/things { Thing }
 import ./stage { Sky }
 
-pub view Marks(tangles: [Knot], sky: Sky) {
-  for knot in tangles key knot.things[0] {
+pub view Marks(all_knots: [Knot], sky: Sky) {
+  for knot in all_knots key knot.things[0] {
     for thing in knot.things {
       <g data-worn-by={thing.noun} transform="translate({sky.place(thing).svg()})">
         <Mark thing={thing} threads={knot.threads.size}/>

@@ -22,7 +22,7 @@ pub view Scene(tonight: Night, sky: Sky, hanging: [Thing], latest: Gulp?, lure: 
     tapir.snout_line(snout_tip(tonight, sky, latest), sky.time)
   }
 
-  live tangles: List<Knot> = if tonight.is_over() { [] } else { knots.all_in(tonight.web) }
+  live all_knots: List<Knot> = if tonight.is_over() { [] } else { knots.all_in(tonight.web) }
   live is_uneasy = tonight.web.things.any(thing => thing.is_nightmare())
 
   <Room stage={sky.stage} dawn={dawn(tonight)}/>
@@ -35,7 +35,7 @@ pub view Scene(tonight: Night, sky: Sky, hanging: [Thing], latest: Gulp?, lure: 
   if latest is some(bite) { <Snap latest={bite} sky={sky}/> }
   <Dream
     dream={tonight.web}
-    tangles={@tangles}
+    all_knots={@all_knots}
     sky={sky}
     touched={tonight.touched()}
     hanging={hanging}
@@ -43,7 +43,7 @@ pub view Scene(tonight: Night, sky: Sky, hanging: [Thing], latest: Gulp?, lure: 
   />
   if latest is some(bite) { <Slurp latest={bite} sky={sky}/> }
   <Nose line={@line} size={if tonight.is_over() { 0.62 } else { 1.0 }}/>
-  <Marks tangles={@tangles} sky={sky}/>
+  <Marks all_knots={@all_knots} sky={sky}/>
   if latest is some(bite) { <Gain latest={bite} sky={sky}/> }
 }
 

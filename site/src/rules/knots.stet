@@ -14,7 +14,7 @@ spec fn gentle_strands(dream: Web) -> [Strand] {
 // The pillow is safe, and so is each treat that has a path to it through no nightmare.
 spec fn is_safe(dream: Web, thing: Thing) -> Bool { has_path(gentle_strands(dream), thing) }
 
-spec fn tangled_strands(dream: Web) -> [Strand] {
+spec fn knotted_strands(dream: Web) -> [Strand] {
   dream.strands.filter(it => not is_safe(dream, it.from) and not is_safe(dream, it.to))
 }
 
@@ -31,7 +31,7 @@ spec fn is_knot(dream: Web, knot: Knot) -> Bool {
     and (every member in knot.things { dream.things.has(member) and not is_safe(dream, member) })
     and (every member in knot.things {
       every thing: Thing {
-        knot.things.has(thing) == connects(tangled_strands(dream), member, thing)
+        knot.things.has(thing) == connects(knotted_strands(dream), member, thing)
       }
     })
     and (every strand: Strand {
@@ -60,8 +60,8 @@ fn knot_around(dream: Web, safe: [Thing], member: Thing) -> Knot {
     threads: dream.strands.filter(it => joined.has(it.from) != joined.has(it.to)),
   }
 
-  prove identical(inner, tangled_strands(dream))
-  proof stays_tangled(dream, member)
+  prove identical(inner, knotted_strands(dream))
+  proof stays_knotted(dream, member)
   prove every thing: Thing { knot.things.has(thing) == joined.has(thing) }
 
   proof makes_a_knot(dream, member, knot)
@@ -180,16 +180,16 @@ proof fn one_fewer(threads: [Strand], bitten: Strand) {
 }
 
 // All that's joined to a thing that isn't safe is in the dream, and isn't safe either.
-proof fn stays_tangled(dream: Web, member: Thing) {
+proof fn stays_knotted(dream: Web, member: Thing) {
   require dream.things.has(member) and not is_safe(dream, member)
   claim every thing: Thing {
-    if connects(tangled_strands(dream), member, thing) {
+    if connects(knotted_strands(dream), member, thing) {
       dream.things.has(thing) and not is_safe(dream, thing)
     }
   }
 
   paths.paths_stay_inside(
-    tangled_strands(dream),
+    knotted_strands(dream),
     member,
     dream.things.filter(it => not is_safe(dream, it)),
   )
@@ -199,7 +199,7 @@ proof fn stays_tangled(dream: Web, member: Thing) {
 proof fn makes_a_knot(dream: Web, member: Thing, knot: Knot) {
   require dream.things.has(member) and not is_safe(dream, member)
   require every thing: Thing {
-    knot.things.has(thing) == connects(tangled_strands(dream), member, thing)
+    knot.things.has(thing) == connects(knotted_strands(dream), member, thing)
   }
 
   require every strand: Strand {
@@ -211,19 +211,19 @@ proof fn makes_a_knot(dream: Web, member: Thing, knot: Knot) {
   require every strand: Strand { knot.threads.count(it => it == strand) <= 1 }
   claim is_knot(dream, knot) and knot.things.has(member)
 
-  stays_tangled(dream, member)
-  paths.path_starts(tangled_strands(dream), member)
-  paths.ends_agree(tangled_strands(dream), member)
+  stays_knotted(dream, member)
+  paths.path_starts(knotted_strands(dream), member)
+  paths.ends_agree(knotted_strands(dream), member)
   prove every strand: Strand {
     knot.threads.has(strand) == is_thread(dream, knot.things, strand)
   }
 
   prove every other in knot.things {
     every thing: Thing {
-      knot.things.has(thing) == connects(tangled_strands(dream), other, thing)
+      knot.things.has(thing) == connects(knotted_strands(dream), other, thing)
     }
   } by {
-    paths.reach_the_same(tangled_strands(dream), member, other)
+    paths.reach_the_same(knotted_strands(dream), member, other)
   }
 }
 
@@ -247,7 +247,7 @@ proof fn hangs_by_threads(dream: Web, knot: Knot, bitten: Strand) {
     if is_safe(dream, thing) { has_path(without(dream.strands, bitten), thing) }
   }
 
-  paths.ends_agree(tangled_strands(dream), knot.things[0])
+  paths.ends_agree(knotted_strands(dream), knot.things[0])
   paths.ends_agree(gentle_strands(dream), :pillow)
   paths.path_starts(without(dream.strands, bitten), :pillow)
   paths.paths_join(without(dream.strands, bitten), :pillow, :pillow, gentle_strands(dream))
@@ -291,7 +291,7 @@ proof fn another_thread_holds(dream: Web, knot: Knot, bitten: Strand) {
   hangs_by_threads(dream, knot, bitten)
   paths.path_starts(cut, :pillow)
   paths.ends_agree(cut, :pillow)
-  paths.paths_join(cut, :pillow, member, tangled_strands(dream))
+  paths.paths_join(cut, :pillow, member, knotted_strands(dream))
   prove every thing in knot.things { has_path(cut, thing) }
   prove has_path(cut, bitten.from) and has_path(cut, bitten.to)
   prove every strand in dream.strands { has_path(cut, strand.from) == has_path(cut, strand.to) }
@@ -317,9 +317,9 @@ proof fn stays_a_knot(before: Web, knot: Knot, bitten: Strand, after: Web, left:
   prove is_safe(before, bitten.from) or is_safe(before, bitten.to)
   prove every member in knot.things {
     every thing: Thing {
-      knot.things.has(thing) == connects(tangled_strands(after), member, thing)
+      knot.things.has(thing) == connects(knotted_strands(after), member, thing)
     }
   } by {
-    paths.same_paths(tangled_strands(before), tangled_strands(after), member)
+    paths.same_paths(knotted_strands(before), knotted_strands(after), member)
   }
 }

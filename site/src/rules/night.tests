@@ -38,7 +38,7 @@ test "the night ends at six, and then nothing can be bitten" (day: Day) {
   expect night.is_over() and night.bite() is none and night.web.wisps.is_empty()
 }
 
-test "left alone, all of Monday's things arrive and new links grow" {
+test "left alone, all of Monday's things arrive and extra strands grow" {
   var night = Night(:monday, each(1, 2, 3))
   night.run_for(night_length)
   expect night.web.things.size == 1 + 8 + 6 and night.web.strands.size > 14 + 5
@@ -104,13 +104,13 @@ test "in any opening web, the snout gets everywhere, and turns round only at a d
   expect sniffed.size == strands.size
 }
 
-test "on any night, things and links keep growing, and none is still faint at six" (
+test "on any night, things and extra strands keep growing, and none is still faint at six" (
   day: Day,
   seed: u16,
   bite_gap: u8,
 ) {
   set_time_limit(120s)
-  var night = Night(day, seed), buds = Set<Thing>(), links = Set<Strand>()
+  var night = Night(day, seed), buds = Set<Thing>(), extras = Set<Strand>()
   for frame in 1..=720 {
     night.advance(100, none)
 
@@ -119,21 +119,21 @@ test "on any night, things and links keep growing, and none is still faint at si
     for wisp in night.web.wisps {
       (from, to) = (wisp.strand.from, wisp.strand.to)
       expect night.weaver.perch(from).is_beside(night.weaver.perch(to))
-      if night.web.things.has(to) { links.add(wisp.strand) } else { buds.add(to) }
+      if night.web.things.has(to) { extras.add(wisp.strand) } else { buds.add(to) }
     }
   }
 
   expect night.is_over() and night.web.wisps.is_empty()
-  expect buds.size >= 2 and links.size >= 2
+  expect buds.size >= 2 and extras.size >= 2
 }
 
-fn has_room_for_link(night: Night) -> Bool {
+fn has_room_for_extra(night: Night) -> Bool {
   night.web.things.any(one => night.web.things.any(other => {
-    night.weaver.perch(one).is_beside(night.weaver.perch(other)) and not night.web.links(one, other)
+    night.weaver.perch(one).is_beside(night.weaver.perch(other)) and not night.web.joins(one, other)
   }))
 }
 
-test "while two neighbors have no link, the next is never late, up to the last three seconds" (
+test "while two neighbors have no strand, the next is never late, up to the last three seconds" (
   day: Day,
   seed: u16,
   bite_gap: u8,
@@ -141,7 +141,7 @@ test "while two neighbors have no link, the next is never late, up to the last t
   set_time_limit(120s)
   var night = Night(day, seed), waiting_since = 0
   for frame in 1..690 {
-    had_room = has_room_for_link(night)
+    had_room = has_room_for_extra(night)
     night.advance(100, none)
     if night.web.wisps.first_where(it => it.age == 0) is some(new) {
       // A bud that's due goes first, and takes a frame.
@@ -150,7 +150,7 @@ test "while two neighbors have no link, the next is never late, up to the last t
     }
 
     if not had_room { waiting_since = night.time }
-    expect night.time - waiting_since <= day.link_gap
+    expect night.time - waiting_since <= day.extra_gap
     if frame % (Int(bite_gap) + 1) == 0 { _ = night.bite() }
   }
 }

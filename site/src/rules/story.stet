@@ -71,7 +71,7 @@ fn next_line(strands: [Strand], told: [Thing]) -> Line? {
 pub fn sentence(lines: [Line], at: Size) -> Text {
   line = lines[at]
   sight = words.sight(line.thing)
-  link = if line.thing.is_nightmare() {
+  joining_words = if line.thing.is_nightmare() {
     "but there was"
   } else if at % 2 == 0 {
     "and found"
@@ -81,10 +81,10 @@ pub fn sentence(lines: [Line], at: Size) -> Text {
 
   if at == 0 { return "First there was {sight}." }
   if not lines[..at].any(earlier => earlier.from == line.from) {
-    return "{words.passage(line.from)}, {link} {sight}."
+    return "{words.passage(line.from)}, {joining_words} {sight}."
   }
 
-  "I went back to the {line.from.noun}, {link} {sight}."
+  "I went back to the {line.from.noun}, {joining_words} {sight}."
 }
 
 pub fn title(lines: [Line]) -> Text {

@@ -91,11 +91,11 @@ test "a dream of nothing but a wolf wasn't nearly all lovely" {
 }
 
 test "for any mix of survivors, the ending is happy only if most are treats, and is if all are" {
-  (treats, frights) = (each(0..=12), each(0..=9))
+  (treats, nightmares) = (each(0..=12), each(0..=9))
   left = Thing.all.filter(it => it.mood == :pleasant)[..treats]
-    + Thing.all.filter(it => it.is_nightmare())[..frights]
+    + Thing.all.filter(it => it.is_nightmare())[..nightmares]
   words_at_end = ending(retell(web_of(left.map(thing => (Thing.pillow, thing)))))
   is_happy = ["nice", "lovely", "best"].any(word => words_at_end.contains(word))
-  if is_happy { expect treats > frights }
-  if treats > 0 and frights == 0 { expect is_happy }
+  if is_happy { expect treats > nightmares }
+  if treats > 0 and nightmares == 0 { expect is_happy }
 }

@@ -18,25 +18,25 @@ pub type Weaver {
   // Where each thing is, or was when it was last seen.
   pub readonly perches: Map<Thing, Perch>,
   next_bud_time: Int = 3000,
-  next_link_time: Int = 1500,
+  next_extra_time: Int = 1500,
 }
 
 pub fn Weaver.new(day: Day, seed: Int) -> Weaver {
   var rng = random.new(seed)
   treats = rng.sample(of_mood(:pleasant), Size(day.treats))
-  frights = rng.sample(of_mood(:frightening), Size(day.frights))
+  nightmares = rng.sample(of_mood(:frightening), Size(day.nightmares))
   var placed = Map<Thing, Perch>()
   placed[:pillow] = perches.pillow_perch
-  Weaver { day, rng, cast: interleaved(treats, frights), perches: placed }
+  Weaver { day, rng, cast: interleaved(treats, nightmares), perches: placed }
 }
 
 fn of_mood(mood: Mood) -> List<Thing> { Thing.all.filter(thing => thing.mood == mood) }
 
 // The dream starts pleasantly with three treats, and then spreads both kinds evenly over the night.
-fn interleaved(treats: [Thing], frights: [Thing]) -> List<Thing> {
+fn interleaved(treats: [Thing], nightmares: [Thing]) -> List<Thing> {
   var turns = List<(F64, Thing)>()
   for i, treat in treats { turns.push((F64(Int(i) - 2) / F64(treats.size - 2), treat)) }
-  for i, fright in frights { turns.push((F64(i) / F64(frights.size - 1), fright)) }
+  for i, nightmare in nightmares { turns.push((F64(i) / F64(nightmares.size - 1), nightmare)) }
   turns.sorted_by(((turn, _)) => turn.ordered_bits()).map(((_, thing)) => thing)
 }
 
@@ -44,16 +44,16 @@ pub fn Weaver.perch(self, thing: Thing) -> Perch {
   @perches.get(thing) else panic("a thing is given its perch when it buds")
 }
 
-// The web as it is at midnight. Its pleasant part gets a couple of links first, so that even
-// Monday's has some rings in it.
+// The web as it is at midnight. Its pleasant part gets a couple of extra strands first, so that
+// even Monday's has some rings in it.
 pub fn Weaver.opening_web(edit self) -> Web {
   claim result.wisps.is_empty() and result.swallowed.is_empty()
 
   var dream = Web()
   for _ in 0..@day.opening { settle(edit dream, @bud(dream)) }
   gentle = dream.things.filter(thing => not thing.is_nightmare())
-  for _ in 0..2 { settle(edit dream, @link(dream, gentle)) }
-  for _ in 0..@day.tangles { settle(edit dream, @link(dream, dream.things)) }
+  for _ in 0..2 { settle(edit dream, @extra_strand(dream, gentle)) }
+  for _ in 0..@day.opening_extras { settle(edit dream, @extra_strand(dream, dream.things)) }
   dream
 }
 
@@ -73,10 +73,10 @@ pub fn Weaver.propose(edit self, dream: Web, time: Int) -> Strand? {
     return strand
   }
 
-  // A link that would still be faint at dawn isn't worth starting.
-  if @next_link_time <= time < night_length - web.faint_time {
-    @next_link_time += @day.link_gap
-    return @link(dream, dream.things)
+  // An extra strand that would still be faint at dawn isn't worth starting.
+  if @next_extra_time <= time < night_length - web.faint_time {
+    @next_extra_time += @day.extra_gap
+    return @extra_strand(dream, dream.things)
   }
 
   none
@@ -104,7 +104,7 @@ fn Weaver.spots(self, dream: Web, bud: Thing) -> List<(Thing, Perch)> {
   for perch in perches.all {
     neighbors = dream.things.filter(thing => @perch(thing).is_beside(perch))
 
-    // A treat buds only beside a friend, so that a new link could save it from a nightmare.
+    // A treat buds only beside a friend, so that an extra strand could save it from a nightmare.
     is_welcome = bud.is_nightmare() or neighbors.any(thing => not thing.is_nightmare())
     if is_welcome and not taken.has(perch) { spots.extend(neighbors.map(from => (from, perch))) }
   }
@@ -124,19 +124,19 @@ fn Weaver.tie_weight(self, from: Thing, bud: Thing) -> F64 {
   if from.is_nightmare() and not bud.is_nightmare() { F64(Int(@day)) / 4.0 } else { 1.0 }
 }
 
-// A new link between two of these things that are neighbors.
-fn Weaver.link(edit self, dream: Web, among: [Thing]) -> Strand? {
+// A strand that brings no new thing, between two of these that are neighbors.
+fn Weaver.extra_strand(edit self, dream: Web, among: [Thing]) -> Strand? {
   claim if result is some(strand) { dream.can_sprout(strand) }
 
-  links = among
+  choices = among
     .flat_map(from => among.map(to => Strand { from, to }))
     .filter(it => dream.can_sprout(it) and @perch(it.from).is_beside(@perch(it.to)))
-  links[try @rng.weighted(links.map(it => link_weight(dream, it)))]
+  choices[try @rng.weighted(choices.map(it => extra_weight(dream, it)))]
 }
 
-// Whatever hangs by one thread reaches out for another.
-fn link_weight(dream: Web, link: Strand) -> F64 {
-  threads = dream.strands.count(it => it.touches(link.from))
-    + dream.wisps.count(it => it.strand.touches(link.from))
-  if threads == 1 { 4.0 } else { 1.0 }
+// Whatever has only one strand reaches out for another.
+fn extra_weight(dream: Web, extra: Strand) -> F64 {
+  strand_count = dream.strands.count(it => it.touches(extra.from))
+    + dream.wisps.count(it => it.strand.touches(extra.from))
+  if strand_count == 1 { 4.0 } else { 1.0 }
 }

@@ -1,8 +1,8 @@
 test "a night's cast has the day's treats and nightmares, each once" (day: Day, seed: u16) {
   cast = Weaver(day, seed).cast
   expect cast.count(thing => thing.mood == :pleasant) == day.treats
-  expect cast.count(thing => thing.mood == :frightening) == day.frights
-  expect Set.of(cast).size == day.treats + day.frights
+  expect cast.count(thing => thing.mood == :frightening) == day.nightmares
+  expect Set.of(cast).size == day.treats + day.nightmares
 }
 
 test "a night opens with a nightmare to eat and a treat to keep" (day: Day, seed: u16) {
@@ -26,7 +26,7 @@ test "no two things share a perch, and strands join only neighbors" (
   var dream = weaver.opening_web()
   for choice in bites[..min(bites.size, 20)] {
     if weaver.bud(dream) is some(strand) { dream.sprout(strand) }
-    if weaver.link(dream, dream.things) is some(strand) { dream.sprout(strand) }
+    if weaver.extra_strand(dream, dream.things) is some(strand) { dream.sprout(strand) }
     dream.grow(1600)
     if dream.strands.get(Int(choice) % 32) is some(strand) { _ = dream.bite(copy strand) }
 

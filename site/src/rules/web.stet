@@ -49,7 +49,7 @@ pub fn Web.buds(self) -> List<Thing> {
 }
 
 // Whether a strand joins these two, even a faint one.
-pub fn Web.links(self, one: Thing, other: Thing) -> Bool {
+pub fn Web.joins(self, one: Thing, other: Thing) -> Bool {
   @strands.any(strand => strand.joins(one, other))
     or @wisps.any(wisp => wisp.strand.joins(one, other))
 }
@@ -58,7 +58,7 @@ pub fn Web.can_sprout(self, strand: Strand) -> Bool {
   strand.from != strand.to
     and @things.has(strand.from)
     and not @swallowed.has(strand.to)
-    and not @links(strand.from, strand.to)
+    and not @joins(strand.from, strand.to)
 }
 
 pub fn Web.sprout(edit self, strand: Strand) {

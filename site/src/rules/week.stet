@@ -1,12 +1,13 @@
 // The seven nights, which get harder as the week goes on. Each night has:
-// - treats, frights: how many pleasant things and nightmares it brings
-// - opening: how many of those are there at midnight, and tangles: the extra strands among them
-// - link_gap: the time between new links
+// - treats, nightmares: how many of each it brings
+// - opening: how many of those are there at midnight
+// - opening_extras: how many extra strands join those. An extra strand brings no new thing.
+// - extra_gap: the time from one extra strand to the next, as the night goes on
 // - pace: the time that the snout takes over a strand
 import json { Json }
 
-pub table Day | title: Str | treats: Int | frights: Int | opening: Int | tangles: Int
-    | link_gap: Int | pace: Int {
+pub table Day | title: Str | treats: Int | nightmares: Int | opening: Int | opening_extras: Int
+    | extra_gap: Int | pace: Int {
   monday    | "Monday"    | 8  | 6 | 9  | 0 | 5500 | 1300
   tuesday   | "Tuesday"   | 9  | 6 | 9  | 1 | 4300 | 1200
   wednesday | "Wednesday" | 9  | 7 | 10 | 1 | 3500 | 1100
@@ -18,14 +19,14 @@ pub table Day | title: Str | treats: Int | frights: Int | opening: Int | tangles
 
 pub Day is Json
 
-// Each night is harder than the last: links grow sooner, the snout gives less time to press, and
-// there are no fewer nightmares or tangles.
+// Each night is harder than the last: strands grow sooner, the snout gives less time to press, and
+// there are no fewer nightmares, nor extra strands at midnight.
 claim every day: Day {
   if day.next() is some(next) {
-    next.link_gap < day.link_gap
+    next.extra_gap < day.extra_gap
       and next.pace < day.pace
-      and next.frights >= day.frights
-      and next.tangles >= day.tangles
+      and next.nightmares >= day.nightmares
+      and next.opening_extras >= day.opening_extras
   }
 }
 

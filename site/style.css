@@ -16,9 +16,10 @@
 
 body { margin: 0; background: var(--deep); color: var(--cream); }
 
-/* The sizes of the picture come from screen.stet, since the dream is laid out to fit them. */
+/* layout.stet chooses the arrangement, and gives the sizes of the picture, the bar and the panel,
+   since the dream is laid out to fit them. */
 main { position: relative; display: grid; grid-template: var(--picture-height) 1fr / 100%; min-height: 100dvh; outline: none; }
-main.beside, main.sideways { grid-template: var(--picture-height) / var(--picture-width) minmax(0, 1fr); }
+main[data-arrangement="panel_beside"], main[data-arrangement="bar_beside"] { grid-template: var(--picture-height) / var(--picture-width) minmax(0, 1fr); }
 
 /* The strand under the snout, what hangs by it and the caption all show what a bite would do. */
 [data-stakes="nothing"] { --stakes: #f4f1ff; }
@@ -33,22 +34,23 @@ main.beside, main.sideways { grid-template: var(--picture-height) / var(--pictur
 .daylight, .floor { transition: opacity 1.2s, fill 1.2s; }
 
 .panel { display: flex; flex-direction: column; gap: 16px; padding: 20px clamp(20px, 3vw, 40px); }
-.beside .panel { justify-content: safe center; overflow-y: auto; }
+[data-arrangement="panel_beside"] .panel { justify-content: safe center; overflow-y: auto; }
 .panel > * { flex: none; margin: 0; }
 .panel h1 { font-size: clamp(1.9rem, 3.6vw, 2.9rem); line-height: 1.05; font-weight: 600; outline: none; }
 .panel .lead { font: 1.15rem / 1.4 var(--font-heading); }
 .panel .row > button { min-height: 46px; padding-inline: 18px; font-size: 1rem; }
 
 /* Toasts and the page's own notices stay above the warning and the Bite button. */
-.toasts, #notices { translate: 0 -76px; }
+.toasts, #notices { translate: 0 calc(-1 * var(--bar-height)); }
 
 /* If the bar is beside the picture, they keep to the picture. */
-.sideways .toasts { translate: -200px 0; max-width: calc(var(--picture-width) - 32px); }
-.sideways ~ #notices { translate: 0; right: 200px; }
+[data-arrangement="bar_beside"] .toasts { translate: calc(-1 * var(--bar-width)) 0; max-width: calc(var(--picture-width) - 32px); }
+[data-arrangement="bar_beside"] ~ #notices { translate: 0; right: var(--bar-width); }
 
 /* In the morning they stay above the stars, and above the whole panel if it's below the picture. */
-.phase-morning .toasts, .phase-morning ~ #notices { translate: 0 -46dvh; }
-.phase-morning.beside .toasts, .phase-morning.beside ~ #notices { translate: 0 -124px; }
+.phase-morning .toasts, .phase-morning ~ #notices { translate: 0 calc(-1 * var(--panel-height)); }
+.phase-morning[data-arrangement="panel_beside"] .toasts,
+.phase-morning[data-arrangement="panel_beside"] ~ #notices { translate: 0 -124px; }
 
 dialog {
   --muted-foreground: var(--soft);

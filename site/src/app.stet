@@ -12,7 +12,6 @@ import ./pictures/scene { Scene }
 import ./pointer
 import ./rules/night
 import ./saved
-import ./screen
 import ./sound
 
 // Whatever handler or task is added later, the tapir bites only by way of game.bite.
@@ -28,8 +27,7 @@ view Page() {
   <main
     class="phase-{game.phase.name}"
     data-stakes={game.cue.stakes().name}
-    class.beside={layout.has_panel and screen.is_wide}
-    class.sideways={not layout.has_panel and screen.is_low}
+    data-arrangement={layout.arrangement.name}
     style.--picture-width="{layout.pixels.0}px"
     style.--picture-height="{layout.pixels.1}px"
     on.keydown={keys.press(event)}

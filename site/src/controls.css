@@ -41,8 +41,8 @@ footer {
 }
 
 /* Beside the picture, the bar is a column below the counts, with the button under the thumb. */
-:global(.sideways) footer { flex-direction: column; justify-content: end; padding: 60px 16px 16px; text-align: center; }
-:global(.sideways) .caption { flex: none; }
+:global([data-arrangement="bar_beside"]) footer { flex-direction: column; justify-content: end; padding: 60px 16px 16px; text-align: center; }
+:global([data-arrangement="bar_beside"]) .caption { flex: none; }
 
 .keys { margin-block: 14px 18px; }
 @media (pointer: coarse) { .keys :global(dl) { display: none; } }

@@ -106,7 +106,8 @@ test "on a phone, the biggest slurp scrolls with the story, and can be read" {
   expect boxes.size == 8 and boxes.all(box => is_within(box, wide, high))
 }
 
-// Phones either way up, the least windows on each side of `is_wide`, and larger ones.
+// Phones either way up, the least windows with the panel below the picture and beside it, and
+// larger ones.
 const windows: List<(Int, Int)> = [
   (320, 568), (360, 568), (430, 568), (653, 568), (654, 568), (568, 320), (568, 270), (667, 375),
   (932, 430), (768, 1024), (1280, 800),

@@ -1,5 +1,5 @@
-import test_tabs { css, open_tab, role, wait }
-import ./helpers { open_quietly, start_on }
+import test_tabs { css, open_tab, role }
+import ./helpers { open_quietly, sleep_on, start_on }
 
 with test_tabs
 
@@ -13,7 +13,7 @@ test "a finished night is remembered, and the next visit starts on the night aft
   set_time_limit(120s)
   tab = start_on("balloon", "storm")
   tab.press("space")
-  wait(73s)
+  sleep_on(tab)
   tab.click("On to Tuesday")
   expect tab.is_visible("Start Tuesday night")
     and tab.is_visible("Monday, best 1 star and 4 points")
@@ -29,7 +29,7 @@ test "nights that end together in several tabs are all remembered, each at its b
   worse.click("Start Monday night")
   other = open_quietly("/?night=friday")
   other.click("Start Friday night")
-  wait(73s)
+  sleep_on(other)
   expect better.is_visible(role(:img, "1 of 5 stars"))
   expect worse.is_visible(role(:img, "0 of 5 stars"))
   expect better.is_visible("A new best!") and not other.is_visible("A new best!")
@@ -46,7 +46,7 @@ test "any night can be chosen, and Sunday's dream is the biggest" {
   tab.click("Sunday")
   expect tab.count(css(".thing")) == 13 and tab.texts(css("[aria-pressed=true]")) == ["Sun"]
   tab.click("Start Sunday night")
-  wait(73s)
+  sleep_on(tab)
   tab.click("Start a new week")
   expect tab.is_visible("Start Monday night") and tab.is_visible("Sunday, best 0 stars")
 }

@@ -97,15 +97,33 @@ pub fn bite_at(tab: BrowserTab, time: Int) {
   tab.press("space")
 }
 
-// Waits until the morning's buttons can be pressed.
-pub fn sleep_on(tab: BrowserTab) {
-  wait(Duration.from_ms(74_000 - night_time(tab)))
+// Starts a night, and plays it up to the last of these bites.
+pub fn after_bites(day: Str, dream: Int, times: [Int]) -> BrowserTab {
+  tab = start_night(day, dream)
+  for time in times { bite_at(tab, time) }
+  tab
+}
+
+// Lets the rest of the night pass, and stops in the morning's first moment.
+pub fn reach_morning(tab: BrowserTab) {
+  wait(Duration.from_ms(72_000 - night_time(tab)))
+
+  // The night may have had to stand still first, and its first frame takes no time.
+  for _ in 0..6 {
+    if tab.count(css(".morning")) == 0 { wait(100ms) }
+  }
+
   expect tab.count(css(".morning")) == 1
 }
 
-pub fn morning_after(day: Str, dream: Int, bites: [Int]) -> BrowserTab {
-  tab = start_night(day, dream)
-  for time in bites { bite_at(tab, time) }
+// The same, but it goes on until the morning's buttons can be pressed.
+pub fn sleep_on(tab: BrowserTab) {
+  reach_morning(tab)
+  wait(1s)
+}
+
+pub fn morning_after(day: Str, dream: Int, times: [Int]) -> BrowserTab {
+  tab = after_bites(day, dream, times)
   sleep_on(tab)
   tab
 }

@@ -1,5 +1,7 @@
-import test_tabs { BrowserTab, becomes_true, css, role, wait }
-import ./helpers { drawn, morning_after, play_until, start_monday, start_on }
+import test_tabs { BrowserTab, css, role, wait }
+import ./helpers {
+  drawn, morning_after, play_until, reach_morning, sleep_on, start_monday, start_on,
+}
 import ./rules/things { Thing }
 
 with test_tabs
@@ -13,7 +15,7 @@ test "the story names all that's still over the bed, and nothing that was swallo
   set_time_limit(120s)
   tab = start_on("pillow", "staircase")
   tab.press("space")
-  wait(73s)
+  sleep_on(tab)
 
   // Seven of Monday's fourteen things were swallowed, and all five latecomers have arrived.
   expect drawn(tab, "eaten").size == 7 and drawn(tab, "thing").size == 7
@@ -32,7 +34,7 @@ test "a late press doesn't skip the story, and the same dream can be tried again
   tab = start_on("balloon", "storm")
   opening = drawn(tab, "thing")
   tab.press("space")
-  expect becomes_true(73s, () => tab.count(css(".morning")) == 1)
+  reach_morning(tab)
   expect tab.is_disabled("On to Tuesday") and tab.is_disabled("Dream it again")
   wait(1s)
   tab.press("space")

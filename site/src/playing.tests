@@ -1,7 +1,7 @@
 // Whole nights, in which each bite is judged by what was drawn just before it, as a player would.
 // Nothing here asks the rules what should happen.
 import test_tabs { BrowserTab, css, wait }
-import ./helpers { caught, drawn, drawn_strands, night_time, open_quietly, start_on }
+import ./helpers { caught, drawn, drawn_strands, night_time, open_quietly, sleep_on, start_on }
 
 with test_tabs
 
@@ -120,7 +120,7 @@ test "all night, a bite takes the lit strand and just what the picture showed ha
   points = clean.sum(meal => Int(meal.size) * meal.size).with_noun("point", "points")
   expect clean.any(meal => not meal.is_empty()) and tab.texts(css(".score .points")) == [points]
 
-  wait(5s)
+  sleep_on(tab)
   expect tab.texts(css(".verdict .points")) == [points]
   left = drawn(tab, "thing")
   expect not left.is_empty() and not left.any(noun => eaten.has(noun))

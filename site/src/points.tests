@@ -1,5 +1,8 @@
 import test_tabs { BrowserTab, css, open_tab, wait }
-import ./helpers { bite_at, drawn, play_until, start_monday, start_night, warned, wearing }
+import ./helpers {
+  after_bites, bite_at, drawn, morning_after, play_until, sleep_on, start_monday, start_night,
+  warned, wearing,
+}
 
 with test_tabs
 
@@ -50,8 +53,8 @@ test "points last through a pause and into the morning, and the next try starts 
   tab.click("Keep dreaming")
   play_until(tab, 5000)
   expect points(tab) == ["16 points"]
-  wait(69s)
-  expect tab.count(css(".morning")) == 1 and points(tab) == ["16 points"]
+  sleep_on(tab)
+  expect points(tab) == ["16 points"]
   tab.click("Dream it again")
   tab.click("Start Wednesday night")
   expect points(tab) == ["0 points"]
@@ -68,13 +71,6 @@ const three_and_14 = Script {
 const five_and_8 = Script { dream: 1, bites: [2000, 6000, 7500, 34_000, 55_000] }
 const five_and_14 = Script { dream: 19, bites: [2000, 12_000, 67_000] }
 const sixteen = Script { dream: 98, bites: [3000, 7000] }
-
-// Plays in a new tab, up to the last bite.
-fn played(script: Script) -> BrowserTab {
-  tab = start_monday(script.dream)
-  for time in script.bites { bite_at(tab, time) }
-  tab
-}
 
 fn verdict(tab: BrowserTab) -> Text {
   "{tab.name_of(css(".verdict .stars"))}, {tab.texts(css(".verdict strong > *")).join(" ")}"
@@ -100,16 +96,14 @@ test "the best stars and the best points are each kept, from nights that reach m
     (five_and_8, "5 of 5 stars, 8 points", 5),
     (five_and_14, "5 of 5 stars, 14 points", 5),
   ] {
-    tab = played(script)
-    play_until(tab, 71_900)
-    wait(1100ms)
+    tab = morning_after("Monday", script.dream, script.bites)
     expect verdict(tab) == said
     tab.click("Dream it again")
     expect mondays_best(tab) == (stars, ["14 pts"]) and mondays_best(home) == (stars, ["14 pts"])
     tab.close()
   }
 
-  tab = played(sixteen)
+  tab = after_bites("Monday", sixteen.dream, sixteen.bites)
   expect points(tab)[0] == "16 points"
   tab.press("escape")
   tab.click("Back to bedtime")
@@ -128,15 +122,14 @@ test "a night is judged against what other tabs saved while it was played, and l
     }
   }
 
-  wait(20s)
+  sleep_on(tabs[1])
   expect tabs.map(tab => tab.is_visible("A new best!")) == [true, scripts[1] == three_and_14]
   expect mondays_best(open_tab("/")) == (5, ["14 pts"])
 }
 
 test "a tab from before there were points can save its stars, and the points stay" {
   set_time_limit(120s)
-  tab = played(sixteen)
-  wait(66s)
+  tab = morning_after("Monday", sixteen.dream, sixteen.bites)
   tab.store(:local, "diary", old_diary)
   tab.reload()
   expect mondays_best(tab) == (4, ["16 pts"])

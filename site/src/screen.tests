@@ -1,5 +1,7 @@
 import test_tabs { BoundingBox, BrowserTab, css, open_tab, wait }
-import ./helpers { bite_at, open_quietly, play_until, start_night, wearing }
+import ./helpers {
+  bite_at, morning_after, open_quietly, play_until, reach_morning, sleep_on, start_night, wearing,
+}
 
 with test_tabs
 
@@ -24,7 +26,7 @@ test "no notice covers a button or the warning at night, in a window of any shap
   tab = open_quietly("/?dream=2")
   tab.set_storage_full(true)
   tab.click("Start Monday night")
-  wait(74s)
+  sleep_on(tab)
   tab.click("Copy the story")
   tab.press_in("On to Tuesday", "enter")
   tab.press_in("Start Tuesday night", "enter")
@@ -85,7 +87,7 @@ test "on a phone, the morning shows how it went and how to go on, and all the st
   tab = open_quietly("/?night=friday&dream=42")
   tab.resize(wide, high)
   tab.click("Start Friday night")
-  wait(72_500ms)
+  reach_morning(tab)
   expect_verdict_in_sight(tab, wide, high)
   expect tab.count(css(".tag, .thread, .padlock")) == 0
   expect count_readable(tab, wide, high) == 16 + 1
@@ -97,7 +99,7 @@ test "on a phone, the biggest slurp scrolls with the story, and can be read" {
   tab = start_night("Wednesday", 2)
   tab.resize(wide, high)
   bite_at(tab, 2700)
-  wait(71s)
+  sleep_on(tab)
   expect_verdict_in_sight(tab, wide, high)
   expect count_readable(tab, wide, high) == 12 + 1 + 1
 
@@ -125,7 +127,7 @@ test "with the longest titles and labels, the morning fits a window of any shape
   tab.resize(320, 568)
   tab.scroll_by(css(".panel h1"), 0.0, 10_000.0)
   tab.press("enter")
-  wait(72_500ms)
+  reach_morning(tab)
   expect tab.is_visible(longest)
   for (wide, high) in windows {
     tab.resize(wide, high)
@@ -140,7 +142,7 @@ test "no notice covers the morning's stars, counts or buttons, in a window of an
   tab = open_quietly("/?dream=2")
   tab.set_storage_full(true)
   tab.click("Start Monday night")
-  wait(74s)
+  sleep_on(tab)
   tab.click("Copy the story")
   for (wide, high) in windows {
     tab.resize(wide, high)
@@ -225,9 +227,8 @@ test "a new best fits the morning in a window of any shape, with one notice if i
   set_time_limit(4m)
   tab = start_night("Wednesday", 2)
   tab.set_storage_full(true)
-  play_until(tab, 2700)
-  tab.press("space")
-  wait(71s)
+  bite_at(tab, 2700)
+  sleep_on(tab)
   expect tab.count(css("[role=alert]", showing: "couldn't be saved")) == 1
   for (wide, high) in windows {
     tab.resize(wide, high)
@@ -238,9 +239,7 @@ test "a new best fits the morning in a window of any shape, with one notice if i
 
 test "on a laptop, the whole of bedtime is in sight, with best points showing" {
   set_time_limit(4m)
-  tab = start_night("Wednesday", 2)
-  bite_at(tab, 2700)
-  wait(71s)
+  tab = morning_after("Wednesday", 2, [2700])
   tab.click("Dream it again")
   expect tab.texts(css(".week small")) == ["16 pts"] and tab.count(css(".panel li")) == 6
   for (wide, high) in [(1280, 800), (1366, 768)] {

@@ -1,5 +1,5 @@
 import test_tabs { BrowserTab, css, open_tab, wait }
-import ./helpers { drawn, drawn_strands, open_quietly }
+import ./helpers { drawn, drawn_strands, open_quietly, sleep_on }
 import ./rules/night { Night }
 import ./rules/week { Day }
 
@@ -17,15 +17,11 @@ fn opening(tab: BrowserTab) -> Opening {
   }
 }
 
-fn sleep_through(tab: BrowserTab) {
-  tab.click(css(".panel .primary"))
-  wait(73s)
-}
-
 // Plays the night that's waiting, and opens its link in a friend's browser. Returns the link.
 fn share_tonight(tab: BrowserTab) -> Text {
   played = opening(tab)
-  sleep_through(tab)
+  tab.click(css(".panel .primary"))
+  sleep_on(tab)
   tab.click("Copy the story")
   copied = tab.copied() else panic("nothing was copied")
   (_, some(query)) = copied.cut_text("/?") else panic("there's no link")
@@ -91,12 +87,12 @@ test "the address names a dream until it's left, and the history gets no longer"
   tab = open_quietly("/?earlier")
   tab.visit("/?night=friday&dream=42")
   tab.set_frame_rate(10)
-  sleep_through(tab)
-  wait(1s)
+  tab.click("Start Friday night")
+  sleep_on(tab)
   tab.click("Dream it again")
   expect tab.address() == "/?night=friday&dream=42"
-  sleep_through(tab)
-  wait(1s)
+  tab.click("Start Friday night")
+  sleep_on(tab)
   tab.click("On to Saturday")
   expect tab.address() == "/" and tab.is_focused("Start Saturday night")
   tab.back()
@@ -112,8 +108,8 @@ test "every way to a new dream takes just the night and the dream from the addre
   linked = opening(tab)
   button = each("Monday", "Sunday", "Start a new week", "Dream it again", "Back to bedtime")
   if button is "Start a new week" | "Dream it again" {
-    sleep_through(tab)
-    wait(1s)
+    tab.click("Start Sunday night")
+    sleep_on(tab)
   } else if button == "Back to bedtime" {
     tab.click("Start Sunday night")
     tab.click("Pause")

@@ -1,5 +1,5 @@
 import test_tabs { open_tab, wait }
-import ./helpers { await_snout, drawn, start_monday }
+import ./helpers { await_snout, drawn, sleep_on, start_monday }
 
 with test_tabs
 
@@ -44,6 +44,6 @@ test "a whole night plays with its sounds" {
     tab.press("space")
   }
 
-  wait(7s)
+  sleep_on(tab)
   expect tab.is_visible("On to Tuesday") and tab.browser_messages() == []
 }

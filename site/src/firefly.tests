@@ -1,5 +1,8 @@
-import test_tabs { becomes_true, css, open_blank_tab, wait }
-import ./helpers { drawn_strands, open_dream, start_on, strand }
+import test_tabs { becomes_true, css, wait }
+import ./helpers {
+  drawn_strands, middle_of, open_dream, open_on_touch_screen, start_on, strand, touch_picture,
+}
+import ./pictures/curve { point }
 
 with test_tabs
 
@@ -37,9 +40,7 @@ test "the arrow keys hop the firefly from strand to strand" {
 
 test "a finger on the picture leaves the firefly there, and bites only with the button" {
   set_time_limit(120s)
-  tab = open_blank_tab()
-  tab.add_touch_screen()
-  tab.visit("/?dream=2")
+  tab = open_on_touch_screen("/?dream=2")
   tab.tap("Start Monday night")
   wait(400ms)
   tab.tap(css(".picture"))
@@ -61,17 +62,10 @@ test "the firefly stays on its strand when a phone is turned on its side" {
 
 test "whichever strand the firefly is put on, it stays through the start and any change of size" {
   set_time_limit(120s)
-  tab = open_blank_tab()
-  tab.add_touch_screen()
-  tab.store(:local, "muted", "true")
-  tab.visit("/?dream=2")
-  tab.set_frame_rate(10)
+  tab = open_on_touch_screen("/?dream=2")
   tab.resize(390, 800)
   (from, to) = each(("balloon", "bat"), ("storm", "clock"), ("whale", "kite"))
-  line = tab.attribute(css(".strand{strand(from, to)}"), "d") else panic("it isn't drawn")
-  ends = line.split(' ').list().filter_map(word => word.to_float())
-  tab.finger_down(css(".picture"), (ends[0] + ends[6]) / 2.0, (ends[1] + ends[7]) / 2.0)
-  tab.finger_up()
+  touch_picture(tab, middle_of(tab, from, to))
   expect tab.count(css(".lured{strand(from, to)}")) == 1
   tab.tap("Start Monday night")
   for (wide, high) in [(390, 800), (800, 390), (320, 568), (1920, 1080)] {
@@ -83,10 +77,7 @@ test "whichever strand the firefly is put on, it stays through the start and any
 
 test "wherever a finger puts the firefly, on a strand or off it, a turn doesn't change its strand" {
   set_time_limit(120s)
-  tab = open_blank_tab()
-  tab.add_touch_screen()
-  tab.store(:local, "muted", "true")
-  tab.visit("/?night=friday&dream=42")
+  tab = open_on_touch_screen("/?night=friday&dream=42")
 
   // No time passes, so only the turn could change anything.
   tab.tap("Start Friday night")
@@ -95,8 +86,7 @@ test "wherever a finger puts the firefly, on a strand or off it, a turn doesn't 
   for x in -300..=300 by 120 {
     for y in -650..=-250 by 100 {
       tab.resize(held.0, held.1)
-      tab.finger_down(css(".picture"), F64(x), F64(y))
-      tab.finger_up()
+      touch_picture(tab, point(F64(x), F64(y)))
       (chosen, drawn_in) = (drawn_strands(tab, "lured"), tab.attribute(css(".picture"), "viewBox"))
       tab.resize(turned.0, turned.1)
       expect tab.attribute(css(".picture"), "viewBox") != drawn_in

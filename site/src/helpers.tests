@@ -1,4 +1,5 @@
-import test_tabs { BrowserTab, becomes_true, css, open_tab, wait }
+import test_tabs { BrowserTab, becomes_true, css, open_blank_tab, open_tab, wait }
+import ./pictures/curve { Point, point }
 import ./rules/things { Thing }
 
 // Monday's dream number 2 opens like this.
@@ -14,6 +15,16 @@ pub fn open_dream() -> BrowserTab { open_quietly("/?dream=2") }
 pub fn open_quietly(address: Str) -> BrowserTab {
   tab = open_tab(address)
   tab.store(:local, "muted", "true")
+  tab.set_frame_rate(10)
+  tab
+}
+
+// A page sees a touch screen only if it's there before the page loads.
+pub fn open_on_touch_screen(address: Str) -> BrowserTab {
+  tab = open_blank_tab()
+  tab.add_touch_screen()
+  tab.store(:local, "muted", "true")
+  tab.visit(address)
   tab.set_frame_rate(10)
   tab
 }
@@ -59,6 +70,24 @@ pub fn drawn_strands(tab: BrowserTab, kind: Str) -> List<(Text, Text)> {
   }
 
   found.sorted()
+}
+
+// The four points of a strand's curve, which is drawn as "M start C handle handle end".
+pub fn curve_points(tab: BrowserTab, selector: Str) -> List<Point> {
+  path = tab.attribute(css(selector), "d") else panic("{selector} isn't drawn")
+  numbers = path.split(' ').list().filter_map(word => word.to_float())
+  List.filled_by(4, at => point(numbers[2 * at], numbers[2 * at + 1]))
+}
+
+// Halfway between a strand's ends.
+pub fn middle_of(tab: BrowserTab, from: Str, to: Str) -> Point {
+  points = curve_points(tab, ".strand{strand(from, to)}")
+  points[0].toward(points[3], 0.5)
+}
+
+pub fn touch_picture(tab: BrowserTab, at: Point) {
+  tab.finger_down(css(".picture"), at.x, at.y)
+  tab.finger_up()
 }
 
 // The lit strand, what's at stake on it, and the words below the picture.

@@ -1,6 +1,9 @@
 // The night stands still in a pause, and for 0.35 seconds after one or after its start.
-import test_tabs { BrowserTab, css, open_blank_tab, wait }
-import ./helpers { drawn, drawn_strands, night_time, play_until, start_monday, strand }
+import test_tabs { BrowserTab, css, wait }
+import ./helpers {
+  drawn, drawn_strands, middle_of, night_time, open_on_touch_screen, play_until, start_monday,
+  touch_picture,
+}
 import ./rules/night { Night }
 
 with test_tabs
@@ -145,15 +148,9 @@ test "the firefly and the sound switch work while the night stands still" {
   expect night_time(tab) == 0
 }
 
-fn middle_of(tab: BrowserTab, from: Str, to: Str) -> (F64, F64) {
-  line = tab.attribute(css(".strand{strand(from, to)}"), "d") else panic("it isn't drawn")
-  ends = line.split(' ').list().filter_map(word => word.to_float())
-  ((ends[0] + ends[6]) / 2.0, (ends[1] + ends[7]) / 2.0)
-}
-
 fn point_at_strand(tab: BrowserTab, from: Str, to: Str) {
-  (x, y) = middle_of(tab, from, to)
-  tab.point_at(css(".picture"), x, y)
+  at = middle_of(tab, from, to)
+  tab.point_at(css(".picture"), at.x, at.y)
 }
 
 test "the snout gets to the firefly on time after a pause, with the mouse resting on the picture" {
@@ -230,12 +227,8 @@ test "however a pause begins and ends, and whatever the mouse does, the firefly 
 
 test "just after a pause a finger steers, and a mouse's press does nothing" {
   set_time_limit(120s)
-  tab = open_blank_tab()
-  tab.add_touch_screen()
-  tab.store(:local, "muted", "true")
+  tab = open_on_touch_screen("/?night=monday&dream=1")
   tab.resize(1024, 768)
-  tab.visit("/?night=monday&dream=1")
-  tab.set_frame_rate(10)
   tab.tap("Start Monday night")
   play_until(tab, 2900)
   strands = drawn_strands(tab, "strand")
@@ -252,9 +245,7 @@ test "just after a pause a finger steers, and a mouse's press does nothing" {
   wait(200ms)
   expect tab.count(css(".phase-dreaming")) == 1 and firefly_place(tab) is none
   if is_finger {
-    (x, y) = middle_of(tab, "sandcastle", "balloon")
-    tab.finger_down(css(".picture"), x, y)
-    tab.finger_up()
+    touch_picture(tab, middle_of(tab, "sandcastle", "balloon"))
     expect drawn_strands(tab, "lured") == [("sandcastle", "balloon")]
   } else {
     tab.pointer_down()

@@ -1,7 +1,9 @@
 // Whole nights, in which each bite is judged by what was drawn just before it, as a player would.
 // Nothing here asks the rules what should happen.
 import test_tabs { BrowserTab, css, wait }
-import ./helpers { caught, drawn, drawn_strands, night_time, open_quietly, sleep_on, start_on }
+import ./helpers {
+  caught, curve_points, drawn, drawn_strands, night_time, open_quietly, sleep_on, start_on,
+}
 
 with test_tabs
 
@@ -30,15 +32,15 @@ fn numbers_in(text: Str) -> List<F64> {
 // How far the nose is from the lit strand, which is a cubic Bézier curve.
 fn nose_gap(tab: BrowserTab) -> F64 {
   nose = numbers_in(tab.attribute(css(".nose"), "transform") else "")
-  line = numbers_in(tab.attribute(css(".touched"), "d") else "")
+  line = curve_points(tab, ".touched")
   var least = 1000.0
   for step in 0..=400 {
     (t, rest) = (F64(step) / 400.0, 1.0 - F64(step) / 400.0)
     weights = [rest * rest * rest, 3.0 * rest * rest * t, 3.0 * rest * t * t, t * t * t]
     var x = 0.0, y = 0.0
     for i, weight in weights {
-      x += weight * line[2 * i]
-      y += weight * line[2 * i + 1]
+      x += weight * line[i].x
+      y += weight * line[i].y
     }
 
     least = min(least, (x - nose[0]).hypot(y - nose[1]))

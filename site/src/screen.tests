@@ -5,6 +5,13 @@ import ./helpers {
 
 with test_tabs
 
+fn is_within(box: BoundingBox, wide: Int, high: Int) -> Bool {
+  box.x >= 0.0
+    and box.x + box.width <= F64(wide)
+    and box.y >= 0.0
+    and box.y + box.height <= F64(high)
+}
+
 test "the whole game fits a phone either way up, and follows a change of size" {
   set_time_limit(120s)
   tab = open_tab("/?night=wednesday&dream=1")
@@ -15,8 +22,7 @@ test "the whole game fits a phone either way up, and follows a change of size" {
     wait(200ms)
     expect not tab.overflows_horizontally(css("html"))
     for box in tab.bounding_boxes(css(".bite, header button, .thing .bubble > g")) {
-      expect box.x >= 0.0 and box.x + box.width <= F64(wide)
-      expect box.y >= 0.0 and box.y + box.height <= F64(high)
+      expect is_within(box, wide, high)
     }
   }
 }
@@ -35,18 +41,11 @@ test "no notice covers a button or the warning at night, in a window of any shap
     wait(400ms)
     for notice in [css(".toast"), css("[role=alert]", showing: "couldn't be saved")] {
       box = tab.bounding_box(notice)
-      expect box.x >= 0.0 and box.x + box.width <= F64(wide) and box.y >= 0.0
+      expect is_within(box, wide, high)
       expect not tab.bounding_boxes(css(".bite, .caption, header button"))
         .any(it => it.overlaps(box))
     }
   }
-}
-
-fn is_within(box: BoundingBox, wide: Int, high: Int) -> Bool {
-  box.x >= 0.0
-    and box.x + box.width <= F64(wide)
-    and box.y >= 0.0
-    and box.y + box.height <= F64(high)
 }
 
 // The title, the stars, the two counts, the points and the three buttons are on the screen, and

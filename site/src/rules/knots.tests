@@ -1,4 +1,4 @@
-import ./helpers { strand, web_of }
+import ./helpers { random_web, steps_among, strand, web_of }
 import ./night { Night }
 import ./week { Day }
 
@@ -81,20 +81,15 @@ fn expect_true_number(take dream: Web, knot: Knot, choices: [u8]) {
   expect loosened_by(dream, left[0]) is none and dream.bite(left[0]) == knot.things
 }
 
-// With only a few things to choose from, random strands often make rings.
 const few: List<Thing> = [:pillow, :cake, :kite, :whale, :wolf, :bat, :ghost]
 
 test "in any web, the knots match a plain search, and their numbers tell the truth" (
   pairs: List<(u8, u8)>,
   choices: List<u8>,
 ) {
-  var dream = Web()
-  for (from, to) in pairs {
-    next = strand(dream.things[Int(from) % dream.things.size], few[Int(to) % few.size])
-    if dream.can_sprout(next) { dream.sprout(next) }
-    dream.grow(1600)
-    expect all_in(dream) == plain_knots(dream)
-  }
+  dream = random_web(steps_among(few, pairs), after_each_step: so_far => {
+    expect all_in(so_far) == plain_knots(so_far)
+  })
 
   for knot in all_in(dream) { expect_true_number(dream, knot, choices) }
 }

@@ -1,4 +1,4 @@
-import ./helpers { strand, web_of }
+import ./helpers { random_web, strand, web_of }
 import ./night { Night }
 import ./week { Day }
 
@@ -41,13 +41,7 @@ test "the words for a thing name it, and no other" {
 }
 
 test "the whole text of a story names exactly the survivors" (steps: List<(u8, Thing)>, bite: u8) {
-  var dream = Web()
-  for (from, to) in steps {
-    next = strand(dream.things[Int(from) % dream.things.size], to)
-    if dream.can_sprout(next) { dream.sprout(next) }
-    dream.grow(1600)
-  }
-
+  var dream = random_web(steps)
   if not dream.strands.is_empty() {
     _ = dream.bite(copy dream.strands[Int(bite) % dream.strands.size])
   }

@@ -1,4 +1,4 @@
-import ./helpers { strand, web_of }
+import ./helpers { random_web, steps_among, strand, web_of }
 
 test "a bite swallows all that hung by the strand, pleasant or frightening" {
   var dream = web_of([(:pillow, :cake), (:cake, :wolf), (:wolf, :kite)])
@@ -42,7 +42,6 @@ test "two things get one strand at most, whichever way it grows, and even while 
   expect not dream.can_sprout(strand(:cake, :wolf)) and not dream.can_sprout(strand(:wolf, :cake))
 }
 
-// With only a few things to choose from, random strands often make rings.
 const few: List<Thing> = [:pillow, :cake, :kite, :wolf, :bat, :whale]
 
 // Searches outward from the thing, which is the opposite way to the real code.
@@ -56,13 +55,7 @@ fn finds_pillow(strands: [Strand], thing: Thing, seen: [Thing]) -> Bool {
 }
 
 test "each bite matches a plain search" (pairs: List<(u8, u8)>, bites: List<u8>) {
-  var dream = Web()
-  for (from, to) in pairs {
-    next = strand(dream.things[Int(from) % dream.things.size], few[Int(to) % few.size])
-    if dream.can_sprout(next) { dream.sprout(next) }
-    dream.grow(1600)
-  }
-
+  var dream = random_web(steps_among(few, pairs))
   for choice in bites {
     if dream.strands.is_empty() { return }
     var rest = copy dream.strands

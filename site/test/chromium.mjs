@@ -33,7 +33,7 @@ function takeOverFrames() {
 }
 
 // Runs in the page. It presses the button that starts a night or ends a pause, and waits while the
-// night stands still, which goes by the real clock.
+// night stands still, which goes by the real clock. A script's own code in the page can call it too.
 function startNight(button = ".panel .primary") {
   document.querySelector(button).click();
   return new Promise((go) => setTimeout(go, 500));
@@ -102,11 +102,13 @@ async function openPage(command, address, size, { mobile = false } = {}) {
     wait: (time) => run((time) => new Promise((go) => setTimeout(go, time)), time),
     close: () => command("Target.disposeBrowserContext", { browserContextId }),
     giveFrames: (count) => run(async (count) => { while (count-- > 0) await giveFrame(); }, count),
+    startNight: (...button) => run(startNight, ...button),
+
     // The first frame takes no time, so there's one more than the tenths of a second that pass.
-    playFor: (tenths, ...button) => run(async (tenths, ...button) => {
-      await startNight(...button);
-      for (let frames = 0; frames <= tenths; frames++) await giveFrame();
-    }, tenths, ...button),
+    async playFor(tenths, ...button) {
+      await this.startNight(...button);
+      await this.giveFrames(tenths + 1);
+    },
     touch: async (...path) => {
       for (const [i, [x, y]] of path.entries()) {
         await send("Input.dispatchTouchEvent", { type: i ? "touchMove" : "touchStart", touchPoints: [{ x, y }] });

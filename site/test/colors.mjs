@@ -38,14 +38,6 @@ function playUntil(page, selector) {
   }, selector);
 }
 
-async function startNight(page) {
-  await page.run(() => document.querySelector(".panel .primary").click());
-  await playUntil(page, ".phase-dreaming");
-
-  // Presses count only from a moment after the start, by the real clock.
-  await new Promise((go) => setTimeout(go, 500));
-}
-
 // Points on the screen along part of a line, from one share of its length to another.
 function pointsAlong(page, selector, from, to, age = 700) {
   return page.run((selector, from, to, age) => {
@@ -84,7 +76,7 @@ async function checkStakes(open, size) {
   for (const [from, to, name] of [["balloon", "bat", "green"], ["pillow", "staircase", "orange"], ["pillow", "kite", "white"]]) {
     const page = await open(dream, size);
     await playUntil(page, `.touched${strand(from, to)}`);
-    await startNight(page);
+    await page.startNight();
     const middle = await pointsAlong(page, ".touched", 0.4, 0.6);
     assert.deepEqual(await colorsOf(page, middle), [name], `the strand from the ${from} to the ${to}`);
     if (name !== "white") {
@@ -113,7 +105,7 @@ async function checkThreads(open, size) {
   assert.deepEqual(await colorsAlong(thread), ["pink"], "a thread at bedtime");
   assert.deepEqual(await colorsAlong(`.strand${strand("ghost", "wardrobe")}`), [], "a strand inside a knot");
 
-  await startNight(page);
+  await page.startNight();
   await playUntil(page, "progress[value='4400']");
   assert.deepEqual(await colorsAlong(`.wisp${strand("cake", "ghost")} path`), [], "a faint strand to a knot");
   await playUntil(page, newThread);
@@ -129,7 +121,7 @@ async function checkThreads(open, size) {
 // A snout that has nothing left to go along sets off on the next strand the moment that it holds.
 async function checkNewStrand(open, size) {
   const page = await open(dream, size);
-  await startNight(page);
+  await page.startNight();
 
   // A monster is the first to grow on the bare pillow, and then a treat.
   for (const name of ["green", "orange"]) {
@@ -171,14 +163,14 @@ async function warningColors() {
 
 async function checkWholeNight(open, size) {
   const page = await open("/?night=sunday&dream=7", size);
-  await startNight(page);
+  await page.startNight();
   const seen = (await page.run(warningColors)).map((it) => `${it.split(" ")[0]} is ${colorName(it.match(/\d+/g).map(Number))}`);
   assert.deepEqual([...new Set(seen)].sort(), ["costly is orange", "loosening is blue", "nothing is white", "tasty is green"]);
 }
 
 async function checkFaintness(open, size) {
   const page = await open(dream, size);
-  await startNight(page);
+  await page.startNight();
   const held = `.strand${strand("whale", "kite")}`;
 
   // The first extra strand, the first bud's strand, and an extra one in the last hour, when the sky is paler.
@@ -196,7 +188,7 @@ async function checkFaintness(open, size) {
 
 async function checkTendril(open, size) {
   const page = await open(dream, size);
-  await startNight(page);
+  await page.startNight();
   await playUntil(page, "progress[value='4200']");
   const middle = await pointsAlong(page, ".tendril", 0.45, 0.65);
   assert.ok((await standsOut(page, ".tendril", middle)) >= 2, "the tendril that shows a strand is about to hold can be seen");
@@ -204,7 +196,7 @@ async function checkTendril(open, size) {
 
 async function checkBud(open, size) {
   const page = await open(dream, size);
-  await startNight(page);
+  await page.startNight();
   await playUntil(page, ".bud");
   const outline = async (kind) => standsOut(page, kind, await pointsAlong(page, `${kind} .bubble > [stroke]`, 0, 1));
   const [faint, firm] = [await outline(".bud"), await outline(".thing[data-thing='bat']")];

@@ -27,14 +27,6 @@ function sight() {
   };
 }
 
-async function startNight(page, frames) {
-  await page.run(() => document.querySelector(".panel .primary").click());
-
-  // The night stands still for a moment, by the real clock, and its first frame takes no time.
-  await page.wait(400);
-  await page.giveFrames(frames + 1);
-}
-
 const openTablet = (open) => open("/?night=monday&dream=1", [1024, 768], { mobile: true });
 const hover = (page, at) => page.pen("mouseMoved", at);
 const down = (page, at, button = "left") => page.pen("mousePressed", at, { button, clickCount: 1 });
@@ -61,7 +53,7 @@ async function takeAway(page, exit) {
 
 async function checkSteerAndBite(open) {
   const page = await openTablet(open);
-  await startNight(page, 29);
+  await page.playFor(29);
   const before = await page.run(sight);
   assert.deepEqual(before.lit, ["kite–pillow"]);
 
@@ -82,7 +74,7 @@ async function checkSteerAndBite(open) {
 // Whatever a pen does on the picture, it leaves the game as a finger would.
 async function checkLikeFinger(open, moment) {
   const [withPen, withFinger] = [await openTablet(open), await openTablet(open)];
-  if (moment === "night") await Promise.all([startNight(withPen, 29), startNight(withFinger, 29)]);
+  if (moment === "night") await Promise.all([withPen.playFor(29), withFinger.playFor(29)]);
   const { strands } = await withPen.run(sight);
   const middles = await Promise.all(strands.map((it) => withPen.run(middleOf, strand(...it.split("–")))));
   const exits = [await withPen.run(middleOf, "button"), await withPen.run(middleOf, ".primary"), [-10, 300]];
@@ -102,7 +94,7 @@ async function checkLikeFinger(open, moment) {
 
 async function checkPause(open) {
   const page = await openTablet(open);
-  await startNight(page, 29);
+  await page.playFor(29);
   await tap(page, await page.run(middleOf, strand("sandcastle", "balloon")));
   const before = await page.run(sight);
   for (const [button, phase] of [["[aria-label=Pause]", "phase-paused"], ["dialog .primary", "phase-dreaming"]]) {
@@ -118,7 +110,7 @@ async function checkPause(open) {
 // The pen stays down until the tapir has chewed, and could bite again.
 async function checkLongPress(open) {
   const page = await openTablet(open);
-  await startNight(page, 29);
+  await page.playFor(29);
   const bite = await page.run(middleOf, ".bite");
   for (let presses = 0; presses < 2; presses++) {
     const { lit } = await page.run(sight);
@@ -133,7 +125,7 @@ async function checkLongPress(open) {
 
 async function checkMouseAfterPen(open) {
   const page = await openTablet(open);
-  await startNight(page, 29);
+  await page.playFor(29);
   await tap(page, [500, 300]);
   await page.pointAt(await page.run(middleOf, strand("sandcastle", "balloon")));
   assert.deepEqual((await page.run(sight)).lured, ["balloon–sandcastle"]);

@@ -4,34 +4,36 @@
 import assert from "node:assert/strict";
 import { withChromium } from "./chromium.mjs";
 
-// Runs in the page, which starts with its sound off. It takes each step at its second of the night,
-// and gives the loudest sample in each tenth of a second.
-async function record(steps) {
-  const rate = 22_050;
-  let tape, frames = 0;
+// Runs in the page, whose sounds then go onto a tape, at whatever time `tape.now` is set to.
+function loadTape(seconds, rate) {
+  let context;
+  window.tape = { now: 0, rate, samples: async () => (await context.startRendering()).getChannelData(0) };
   window.AudioContext = class extends OfflineAudioContext {
     constructor() {
-      super(1, 76 * rate, rate);
-      tape = this;
+      super(1, seconds * rate, rate);
+      context = this;
     }
 
     get currentTime() {
-      return frames / 10;
+      return tape.now;
     }
   };
+}
 
+// Runs in the page, which starts with its sound off. It takes each step at its second of the night,
+// and gives the loudest sample in each tenth of a second.
+async function record(steps) {
   await giveFrame();
-  document.querySelector(".panel .primary").click();
-
-  // Presses count only from a moment after the start, by the real clock.
-  await new Promise((go) => setTimeout(go, 500));
-  for (; frames < 730; frames++) {
-    if (steps[frames / 10]) document.querySelector(steps[frames / 10]).click();
+  await startNight();
+  for (let frames = 0; frames < 730; frames++) {
+    tape.now = frames / 10;
+    if (steps[tape.now]) document.querySelector(steps[tape.now]).click();
     await giveFrame();
   }
 
-  const samples = (await tape.startRendering()).getChannelData(0).map(Math.abs);
-  return Array.from({ length: 760 }, (_, i) => Math.max(...samples.subarray((i * rate) / 10, ((i + 1) * rate) / 10)));
+  const samples = (await tape.samples()).map(Math.abs);
+  const tenth = tape.rate / 10;
+  return Array.from({ length: samples.length / tenth }, (_, i) => Math.max(...samples.subarray(i * tenth, (i + 1) * tenth)));
 }
 
 // Runs in the page. It uses the switch four times, with a key that's held down or else the button,
@@ -49,9 +51,9 @@ async function flick(moment, key) {
     }
   };
 
-  document.querySelector(".panel .primary").click();
+  const standingStill = startNight();
   await giveFrame();
-  if (moment === "night") await new Promise((go) => setTimeout(go, 500));
+  if (moment === "night") await standingStill;
   if (moment === "pause") document.querySelector("[aria-label=Pause]").click();
 
   const answers = [];
@@ -80,6 +82,7 @@ async function checkSwitch(open, moment, key) {
 async function checkWholeNight(open) {
   const page = await open("/?night=monday&dream=2", [1280, 800]);
   const [sound, bite] = ["header button", ".bite"];
+  await page.run(loadTape, 76, 22_050);
   const peaks = await page.run(record, { 5: sound, 15: bite, 30: sound, 40: bite, 50: sound });
   const loudest = (from, to) => Math.max(...peaks.slice(from * 10, to * 10));
 
@@ -92,30 +95,14 @@ async function checkWholeNight(open) {
   assert.ok(loudest(0, 76) < 1, "nothing is so loud that it distorts");
 }
 
-// Runs in the page, which starts with its sound off. It takes each step at its time on a tape of
-// three seconds, and gives the tape's samples. The night moves on only in a step that plays it.
+// Runs in the page, which starts with its sound off. It takes each step at its time on the tape,
+// and gives the tape's samples. The night moves on only in a step that plays it.
 async function listen(steps) {
-  const rate = 8000;
-  let tape, now = 0;
-  window.AudioContext = class extends OfflineAudioContext {
-    constructor() {
-      super(1, 3 * rate, rate);
-      tape = this;
-    }
-
-    get currentTime() {
-      return now;
-    }
-  };
-
   // The page hears a frame's storage as it would another tab's.
   const otherTab = document.body.appendChild(document.createElement("iframe")).contentWindow;
   const press = (key) => document.activeElement.dispatchEvent(new KeyboardEvent("keydown", { key, bubbles: true }));
   const actions = {
-    start() {
-      document.querySelector(".panel .primary").click();
-      return new Promise((go) => setTimeout(go, 500));
-    },
+    start: () => startNight(),
     async play(seconds) {
       for (let frames = 0; frames <= seconds * 10; frames++) await giveFrame();
     },
@@ -129,17 +116,18 @@ async function listen(steps) {
   };
 
   for (const [time, action, amount] of steps) {
-    now = time;
+    tape.now = time;
     await actions[action](amount);
     await scheduler.postTask(() => {});
   }
 
-  return [...(await tape.startRendering()).getChannelData(0)];
+  return [...(await tape.samples())];
 }
 
 // Gives a function for the loudest sample between two times.
 async function hear(open, steps) {
   const page = await open("/?night=monday&dream=1", [1280, 800]);
+  await page.run(loadTape, 3, 8000);
   const samples = await page.run(listen, steps);
   await page.close();
   const place = (time) => Math.round((samples.length * time) / 3);

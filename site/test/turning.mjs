@@ -25,13 +25,6 @@ async function press(page, selector) {
   await page.run((it) => document.querySelector(it).click(), selector);
 }
 
-// The night stands still for a moment, by the real clock, and its first frame takes no time.
-async function playSecond(page, button) {
-  await press(page, button);
-  await page.wait(400);
-  await page.giveFrames(11);
-}
-
 async function checkTouch(page, [x, y]) {
   await page.touch([x, y]);
   const [[left, top, right, bottom]] = await page.run(boxesOf, ".picture .firefly");
@@ -43,7 +36,7 @@ async function checkTurnAndBack(open) {
   const [side, upright] = [[844, 390], [390, 664]];
   const parts = ".thing .bubble, .caption, header button, .bite";
   const [page, allAlong] = [await open(dream, side, { mobile: true }), await open(dream, upright, { mobile: true })];
-  for (const each of [page, allAlong]) await playSecond(each, ".panel .primary");
+  for (const each of [page, allAlong]) await each.playFor(10);
   const onItsSide = await page.run(boxesOf, parts);
   assert.equal(onItsSide.length, 11 + 4);
 
@@ -60,12 +53,12 @@ async function checkTurnAndBack(open) {
 // The screens of a visit in order, each with the way to it from the one before.
 const visit = [
   ["bedtime", () => {}],
-  ["night", (page) => playSecond(page, ".panel .primary")],
+  ["night", (page) => page.playFor(10)],
   ["pause", (page) => press(page, "[aria-label=Pause]")],
-  ["night after the pause", (page) => playSecond(page, "dialog .primary")],
+  ["night after the pause", (page) => page.playFor(10, "dialog .primary")],
   ["morning", (page) => page.giveFrames(700).then(() => page.wait(1000))],
   ["next bedtime", (page) => press(page, ".morning .primary + button")],
-  ["next night", (page) => playSecond(page, ".panel .primary")],
+  ["next night", (page) => page.playFor(10)],
 ];
 
 const everything = ".picture, .thing .bubble, .strand, .nose, h1, p, li, button, dialog";

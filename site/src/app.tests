@@ -1,4 +1,4 @@
-import test_tabs { css, role, wait }
+import test_tabs { css, wait }
 import ./helpers {
   await_snout, drawn, night_time, open_dream, play_until, start_monday, start_on, strand,
 }
@@ -85,15 +85,6 @@ test "a key that's held down bites only once" {
   expect tab.count(css(".strand")) == 10 and tab.count(css(".touched")) == 1
 }
 
-test "the second half of a double click on Start doesn't bite" {
-  set_time_limit(120s)
-  tab = open_dream()
-  tab.click("Start Monday night")
-  wait(200ms)
-  tab.click(css(".picture"))
-  expect tab.count(css(".strand")) == 11
-}
-
 test "a new strand is faint for three seconds, and then holds" {
   tab = start_on("pillow", "kite")
   wait(1200ms)
@@ -126,38 +117,6 @@ test "the right mouse button doesn't bite" {
   tab = start_on("balloon", "bat")
   tab.right_click(each("Bite", css(".picture")))
   expect tab.count(css(".strand")) == 11
-}
-
-test "a pause stops the clock, and the press that ends it doesn't bite" {
-  tab = start_on("pillow", "kite")
-  wait(2100ms)
-  if each(true, false) { tab.click("Pause") } else { tab.press("escape") }
-  wait(1m)
-  expect tab.is_visible(role(:dialog, "Paused")) and tab.texts(css("[role=timer]")) == ["12:10"]
-  expect tab.texts(css("dialog dt")).has("Firefly left")
-  tab.press("space")
-  wait(350ms + 1800ms)
-  expect tab.texts(css("[role=timer]")) == ["12:20"] and tab.count(css(".strand")) == 11
-}
-
-test "a faint strand doesn't get any older in a pause" {
-  tab = start_on("pillow", "kite")
-  wait(1200ms)
-  tab.press("escape")
-  wait(10s)
-  tab.click("Keep dreaming")
-  wait(350ms + 2700ms)
-  expect tab.count(css(".strand")) == 11
-  wait(400ms)
-  expect tab.count(css(".strand")) == 12
-}
-
-test "going to another tab pauses the night" {
-  tab = start_on("pillow", "kite")
-  tab.hide()
-  wait(5m)
-  tab.show()
-  expect tab.is_visible("Keep dreaming") and tab.texts(css("[role=timer]")) == ["12:00"]
 }
 
 test "no run of random clicks and keys breaks the page" {

@@ -51,11 +51,10 @@ test "any night can be chosen, and Sunday's dream is the biggest" {
   expect tab.is_visible("Start Monday night") and tab.is_visible("Sunday, best 0 stars")
 }
 
-test "the address can name a night, and nonsense there or in storage is ignored" {
-  tab = open_tab("/?night=friday&dream=-9223372036854775808")
-  expect tab.is_visible("Start Friday night")
+test "nonsense in storage is ignored" {
+  tab = open_tab("/")
   tab.store(:local, "diary", `{"entries": [{"day": "monday", "stars": 99}]}`)
   tab.store(:local, "points", `{"bests": [["monday", 4], ["tuesday", -4]]}`)
-  tab.visit("/?night=caturday&dream=soon")
+  tab.reload()
   expect tab.is_visible("Start Monday night") and tab.count(css(".earned, .week small")) == 0
 }

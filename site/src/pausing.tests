@@ -1,14 +1,55 @@
 // The night stands still in a pause, and for 0.35 seconds after one or after its start.
-import test_tabs { BrowserTab, css, wait }
+import test_tabs { BrowserTab, css, role, wait }
 import ./helpers {
-  drawn, drawn_strands, middle_of, night_time, open_on_touch_screen, play_until, start_monday,
-  touch_picture,
+  drawn, drawn_strands, middle_of, night_time, open_dream, open_on_touch_screen, play_until,
+  start_monday, start_on, touch_picture,
 }
 import ./rules/night { Night }
 
 with test_tabs
 
 fn nose(tab: BrowserTab) -> Text? { tab.attribute(css(".nose"), "transform") }
+
+test "a pause stops the clock, and the press that ends it doesn't bite" {
+  tab = start_on("pillow", "kite")
+  wait(2100ms)
+  if each(true, false) { tab.click("Pause") } else { tab.press("escape") }
+  wait(1m)
+  expect tab.is_visible(role(:dialog, "Paused")) and tab.texts(css("[role=timer]")) == ["12:10"]
+  expect tab.texts(css("dialog dt")).has("Firefly left")
+  tab.press("space")
+  wait(350ms + 1800ms)
+  expect tab.texts(css("[role=timer]")) == ["12:20"] and tab.count(css(".strand")) == 11
+}
+
+test "a faint strand doesn't get any older in a pause" {
+  tab = start_on("pillow", "kite")
+  wait(1200ms)
+  tab.press("escape")
+  wait(10s)
+  tab.click("Keep dreaming")
+  wait(350ms + 2700ms)
+  expect tab.count(css(".strand")) == 11
+  wait(400ms)
+  expect tab.count(css(".strand")) == 12
+}
+
+test "going to another tab pauses the night" {
+  tab = start_on("pillow", "kite")
+  tab.hide()
+  wait(5m)
+  tab.show()
+  expect tab.is_visible("Keep dreaming") and tab.texts(css("[role=timer]")) == ["12:00"]
+}
+
+test "the second half of a double click on Start doesn't bite" {
+  set_time_limit(120s)
+  tab = open_dream()
+  tab.click("Start Monday night")
+  wait(200ms)
+  tab.click(css(".picture"))
+  expect tab.count(css(".strand")) == 11
+}
 
 test "a pause doesn't cost the bite that was about to be made" {
   tab = start_monday(1)

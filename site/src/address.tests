@@ -1,3 +1,4 @@
+// Links: what they open, what a copied story gives, and when the address stops naming a dream.
 import test_tabs { BrowserTab, css, open_tab, wait }
 import ./helpers { drawn, drawn_strands, open_quietly, sleep_on }
 import ./rules/night { Night }
@@ -179,6 +180,7 @@ const dreams: List<(Text, Part<Int>)> = [
   ("", :absent),
   ("&dream=42", :means(42)),
   ("&dream=-5", :means(-5)),
+  ("&dream=-9223372036854775808", :means(Int.min_value())),
   ("&dream=%2B042", :means(42)),
   ("&dream=42&dream=x", :means(42)),
   ("&dream=42.", :unreadable),

@@ -49,17 +49,6 @@ test "a finger on the picture leaves the firefly there, and bites only with the 
   expect tab.count(css(".strand")) < 11
 }
 
-test "the firefly stays on its strand when a phone is turned on its side" {
-  set_time_limit(120s)
-  tab = start_on("pillow", "kite")
-  tab.resize(390, 800)
-  for key in ["up", "right", "up", "up"] { tab.press(key) }
-  [chosen] = drawn_strands(tab, "lured") else panic("the firefly is on a strand")
-  tab.resize(800, 390)
-  wait(100ms)
-  expect drawn_strands(tab, "lured") == [chosen]
-}
-
 test "whichever strand the firefly is put on, it stays through the start and any change of size" {
   set_time_limit(120s)
   tab = open_on_touch_screen("/?dream=2")

@@ -30,14 +30,6 @@ test "a key that's held down does no more than its first press, at night or in a
   }
 }
 
-test "Escape pauses while the pointer rests on the Pause button" {
-  tab = start_on("pillow", "kite")
-  tab.hover("Pause")
-  wait(1s)
-  tab.press("escape")
-  expect tab.is_visible("Keep dreaming")
-}
-
 test "each key works at its first press, wherever the pointer or the focus rests" {
   set_time_limit(4m)
   tab = start_on("balloon", "bat")

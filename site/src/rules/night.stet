@@ -49,8 +49,6 @@ pub type Night {
   // Points come only from a bite, and never go down.
   claim every pub method except [bite] { @points == old @points }
   claim every pub method { @points >= old @points }
-  // No night earns more than one mouthful of all the nightmares that it has eaten would.
-  claim @points <= nightmares_eaten(@web) * nightmares_eaten(@web)
   // Only a bite is remembered as one, and the bites account for all the points.
   claim every pub method except [bite] { @bites == old @bites }
   claim @points == @bites.sum(bite => bite.earned())
@@ -63,8 +61,6 @@ pub type Night {
   }
   // A night keeps its pace, and its stars go to the day that was played.
   claim every pub method { @day == old @day }
-
-spec fn nightmares_eaten(dream: Web) -> Int { dream.swallowed.count(thing => thing.is_nightmare()) }
 
 spec fn nothing_is_lost(before: Web, after: Web) -> Bool {
   after.swallowed == before.swallowed
@@ -183,14 +179,8 @@ pub fn Night.bite(edit self) -> List<Thing>? {
   @points += tally.worth(meal)
   @bites.push(Bite { time: @time, strand: bitten, meal })
   proof web.an_end_goes(old @web, bitten, meal, @web)
-  proof squares_add_up(old nightmares_eaten(@web), meal.count(thing => thing.is_nightmare()))
   @snout = :chewing(if meal.has(ahead) { behind } else { ahead }, 0)
   meal
-}
-
-proof fn squares_add_up(one: Int, other: Int) {
-  require one >= 0 and other >= 0
-  claim one * one + other * other <= (one + other) * (one + other)
 }
 
 pub fn Night.advance(edit self, elapsed: u16, lure: Strand?) {

@@ -1,6 +1,7 @@
 import test_tabs { becomes_true, css, wait }
 import ./helpers {
-  drawn_strands, middle_of, open_dream, open_on_touch_screen, start_on, strand, touch_picture,
+  await_snout, drawn_strands, middle_of, open_dream, open_on_touch_screen, open_quietly,
+  point_at_strand, start_on, strand, touch_picture,
 }
 import ./pictures/curve { point }
 
@@ -104,4 +105,19 @@ test "Space and Enter start the night, with the firefly where the arrows left it
   tab.press("up")
   tab.press(each("space", "enter"))
   expect tab.count(css(".phase-dreaming .lured{strand("pillow", "whale")}")) == 1
+}
+
+test "the README's first night goes as it says, however long the player reads first" {
+  set_time_limit(4m)
+  tab = open_quietly("/?night=monday&dream=2")
+  wait(each(0s, 5s, 12s))
+  expect drawn_strands(tab, "thread").has(("balloon", "bat"))
+  point_at_strand(tab, "balloon", "bat")
+  await_snout(tab, "balloon", "bat")
+  expect tab.attribute(css("main"), "data-stakes") == "tasty"
+  wait(500ms)
+  tab.press("enter")
+  wait(1s)
+  tab.press("space")
+  expect tab.is_visible("Slurp! Down went the bat.") and tab.texts(css(".points")) == ["1 point"]
 }

@@ -85,6 +85,11 @@ pub fn middle_of(tab: BrowserTab, from: Str, to: Str) -> Point {
   points[0].toward(points[3], 0.5)
 }
 
+pub fn point_at_strand(tab: BrowserTab, from: Str, to: Str) {
+  at = middle_of(tab, from, to)
+  tab.point_at(css(".picture"), at.x, at.y)
+}
+
 pub fn touch_picture(tab: BrowserTab, at: Point) {
   tab.finger_down(css(".picture"), at.x, at.y)
   tab.finger_up()

@@ -1,9 +1,6 @@
 // The night stands still in a pause, and for 0.35 seconds after one or after its start.
 import test_tabs { BrowserTab, css, role, wait }
-import ./helpers {
-  drawn, drawn_strands, middle_of, night_time, open_dream, open_on_touch_screen, play_until,
-  start_monday, start_on, touch_picture,
-}
+import ./helpers { drawn, drawn_strands, middle_of, night_time, open_dream, open_on_touch_screen, play_until, point_at_strand, start_monday, start_on, touch_picture }
 import ./rules/night { Night }
 
 with test_tabs
@@ -187,11 +184,6 @@ test "the firefly and the sound switch work while the night stands still" {
   tab.press("m")
   expect drawn_strands(tab, "lured") == [("pillow", "whale")] and tab.is_visible("Turn sound off")
   expect night_time(tab) == 0
-}
-
-fn point_at_strand(tab: BrowserTab, from: Str, to: Str) {
-  at = middle_of(tab, from, to)
-  tab.point_at(css(".picture"), at.x, at.y)
 }
 
 test "the snout gets to the firefly on time after a pause, with the mouse resting on the picture" {

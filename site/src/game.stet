@@ -23,7 +23,7 @@ pub type Phase = bedtime | dreaming | paused | morning
 pub var phase = Phase.bedtime
 
 // The frames and the presses both go by this, so the snout never moves on while a press is ignored.
-pub live stands_still = @phase == :paused or (@phase == :dreaming and stand_still.running)
+pub live stands_still = @phase == :paused or (@phase == :dreaming and hold_night.running)
 
 pub var seed = address.opening_link?.seed else any_seed()
 pub var tonight = Night(address.opening_link?.day else saved.best_stars.next_day(), @seed)
@@ -89,13 +89,13 @@ fn prepare(day: Day) {
 pub fn play() {
   @phase = :dreaming
   @has_played = true
-  stand_still()
+  hold_night()
   sound.begin()
 }
 
 // While this runs, the night gets no frames and takes no presses. So a double click on Start
 // doesn't bite, and the player loses no time by that.
-action stand_still() {
+action hold_night() {
   restart if running
 
   await sleep(still_time)

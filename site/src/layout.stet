@@ -22,7 +22,11 @@ pub type Arrangement = panel_beside | panel_below | bar_beside | bar_below
 pub live arrangement: Arrangement = if @has_panel {
   if screen.width > screen.height * 1.15 { :panel_beside } else { :panel_below }
 } else {
-  if screen.height < 500.0 and screen.width > screen.height * 1.5 { :bar_beside } else { :bar_below }
+  if screen.height < 500.0 and screen.width > screen.height * 1.5 {
+    :bar_beside
+  } else {
+    :bar_below
+  }
 }
 
 // The picture's width and height in pixels.

@@ -1,6 +1,9 @@
 // The night stands still in a pause, and for 0.35 seconds after one or after its start.
 import test_tabs { BrowserTab, css, role, wait }
-import ./helpers { drawn, drawn_strands, middle_of, night_time, open_dream, open_on_touch_screen, play_until, point_at_strand, start_monday, start_on, touch_picture }
+import ./helpers {
+  drawn, drawn_strands, middle_of, night_time, open_dream, open_on_touch_screen, play_until,
+  point_at_strand, start_monday, start_on, touch_picture,
+}
 import ./rules/night { Night }
 
 with test_tabs
